@@ -1,0 +1,50 @@
+// The term: which afternoons the laboratory opens, and which experiments it has benches for.
+import graph
+import json { Json }
+import time { Date, TimeOfDay }
+import tzdata
+
+pub const max_afternoons = 256
+pub const max_experiments = 32
+
+const name_characters = ascii_set_where(c => c is 'a'..='z' | '0'..='9' | '-' | '_')
+
+// The name of an experiment or a pair, as it's written in a path.
+pub type Name = Text where is_name(it), "must be 1 to 40 of a-z, 0-9, - and _"
+
+fn is_name(text: Str) -> Bool {
+  1 <= text.size <= 40 and text.bytes.all(byte => name_characters.has(byte))
+}
+
+pub type Names = Set<Name> where it.size <= max_experiments
+pub type Dates = Set<Date> where it.size <= max_afternoons
+
+// An experiment has one bench, which goes by the same name.
+pub data Experiment { after: Names = Set() }
+pub type Experiments = Map<Name, Experiment> where it.size <= max_experiments
+
+pub data Term is Json {
+  time_zone: Text = "UTC",
+  starts_at: TimeOfDay = TimeOfDay { hour: 14, minute: 0, second: 0, ms: 0 },
+  afternoons: Dates,
+  experiments: Experiments,
+}
+
+pub type TermFault = unknown_time_zone | unknown_prerequisite | circular_prerequisites
+
+pub fn Term.fault(self) -> TermFault? {
+  if tzdata.load(@time_zone) is none { return :unknown_time_zone }
+
+  var edges = List<(Name, Name)>()
+  for name, experiment in @experiments {
+    for prerequisite in experiment.after {
+      if not @experiments.has(prerequisite) { return :unknown_prerequisite }
+      edges.push((name, prerequisite))
+    }
+  }
+
+  match graph.dependency_order(@experiments.keys(), edges) {
+    :cycle(_) => :circular_prerequisites
+    :sorted(_) => none
+  }
+}

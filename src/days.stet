@@ -1,0 +1,80 @@
+// A set of the term's afternoons, which are numbered in order from 0. The search copies these at
+// every step, so unlike a BitSet this has a fixed size and never allocates.
+import arrays
+import ./term { max_afternoons }
+
+const word_count = max_afternoons / 64
+
+pub type Day = Int where 0 <= it < max_afternoons
+
+pub type Days { words: [u64; word_count] = [0; word_count] }
+
+pub fn Days.new() -> Days { Days {} }
+
+pub fn Days.of(list: [Day]) -> Days {
+  var days = Days()
+  for day in list { days.add(day) }
+  days
+}
+
+pub fn Days.whole_term() -> Days { Days { words: [u64.max_value(); word_count] } }
+
+fn bit(day: Day) -> u64 { u64(1) << (day % 64) }
+
+pub fn Days.includes(self, day: Day) -> Bool { (@words[day / 64] & bit(day)) != 0 }
+
+pub fn Days.add(edit self, day: Day) { @words[day / 64] |= bit(day) }
+
+pub fn Days.remove(edit self, day: Day) { @words[day / 64] &= ~bit(day) }
+
+pub fn Days.size(self) -> Int { @words.sum(word => word.count_ones()) }
+
+pub fn Days.is_empty(self) -> Bool { self == Days() }
+
+pub fn Days.union(self, other: Days) -> Days {
+  Days { words: arrays.filled_by(i => @words[i] | other.words[i]) }
+}
+
+pub fn Days.intersection(self, other: Days) -> Days {
+  Days { words: arrays.filled_by(i => @words[i] & other.words[i]) }
+}
+
+pub fn Days.difference(self, other: Days) -> Days {
+  Days { words: arrays.filled_by(i => @words[i] & ~other.words[i]) }
+}
+
+pub fn Days.earliest(self) -> Day? {
+  at = try @words.find_where(word => word != 0)
+  Day(at * 64 + @words[at].trailing_zeros())
+}
+
+pub fn Days.latest(self) -> Day? {
+  at = try @words.find_last_where(word => word != 0)
+  Day(at * 64 + 63 - @words[at].leading_zeros())
+}
+
+pub fn Days.before(self, day: Day) -> Days {
+  var kept = self
+  kept.words[day / 64] &= bit(day) - 1
+  for at in day / 64 + 1..word_count { kept.words[at] = 0 }
+  kept
+}
+
+pub fn Days.after(self, day: Day) -> Days {
+  var kept = @difference(@before(day))
+  kept.remove(day)
+  kept
+}
+
+// The days in order, for a `for` loop.
+pub fn Days.iter(self) -> DaysLeft { DaysLeft { days: self } }
+
+pub type DaysLeft { days: Days }
+
+pub DaysLeft is Iterator {
+  fn next(edit self) -> Day? {
+    day = try @days.earliest()
+    @days.remove(day)
+    day
+  }
+}

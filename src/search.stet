@@ -1,0 +1,287 @@
+// Finds a day for every task, starting from the days that they hold now.
+//
+// Two searches take turns. `bump` lets tasks push each other aside, and finds most timetables
+// quickly. `descend` backtracks, and so can also show that there's none. Both start from the tasks
+// that have lost their day, so a small disturbance takes a small repair.
+//
+// The problem is NP-hard, so the caller limits the effort. The same tasks always lead to the same
+// steps, so more effort never changes an answer.
+import random
+import ./days { Day, Days }
+import ./distinct
+import ./term { max_afternoons }
+
+// One experiment that one pair has to do. Pairs and benches are numbered from 0.
+pub data Task {
+  pair: Size,
+  bench: Size,
+  days: Days,
+  after: List<Size> = [],  // the positions of the pair's other tasks that have to come first
+  held: Day? = none,       // the day to keep, unless it's in the way
+}
+
+pub type Outcome = found(List<Day>) | impossible | undecided
+
+// Takes what it spends from `effort`, whose unit is about the work of looking at one task. It's
+// quickest if each task is listed after those that it follows.
+pub fn solve(tasks: [Task], edit effort: Int) -> Outcome {
+  var search = Search(tasks, effort)
+  outcome = search.run()
+  effort = search.effort
+  outcome
+}
+
+// The tasks of one pair or one bench, which need different days. `order` has each task that must
+// come before another, with that other.
+type Group {
+  tasks: List<Size> = [],
+  order: List<(Size, Size)> = [],
+  dead_ends: Int = 0,
+  is_queued: Bool = false,
+}
+
+fn Group.work(self) -> Int { 4 + @tasks.size + @order.size }
+
+type Decision { task: Size, day: Day, trail_size: Size }
+
+type Search {
+  groups: List<Group>,
+  groups_of: List<[Size; 2]>,
+  options: List<Days>,
+  held: List<Day?>,  // No two of these conflict.
+  bumps: List<Int>,  // how often `bump` has moved each task
+  effort: Int,
+  trail: List<(Size, Days)> = [],  // each task's earlier options, for going back
+  queue: Deque<Size> = Deque(),    // the groups whose options have changed
+  rng: random.Rng = random.new(1),
+}
+
+fn Search.new(tasks: [Task], effort: Int) -> Search {
+  var groups = List<Group>(), groups_of = List<[Size; 2]>()
+  for at, task in tasks {
+    (pair, bench) = (Size(2 * task.pair), Size(2 * task.bench + 1))
+    groups.grow_to(max(pair, bench) + 1, Group {})
+    groups[pair].tasks.push(at)
+    groups[bench].tasks.push(at)
+    for earlier in task.after { groups[pair].order.push((earlier, at)) }
+    groups_of.push([pair, bench])
+  }
+
+  var search = Search {
+    groups,
+    groups_of,
+    options: tasks.map(task => task.days),
+    held: tasks.map(task => task.held),
+    bumps: List.filled(tasks.size, 0),
+    effort,
+  }
+
+  search.drop_conflicting_holds()
+  search
+}
+
+fn Search.drop_conflicting_holds(edit self) {
+  for group in @groups {
+    var taken = Days()
+    for task in group.tasks {
+      day = @held[task] else continue
+      if taken.includes(day) { @held[task] = none } else { taken.add(day) }
+    }
+
+    for (earlier, later) in group.order {
+      if @held[earlier] is some(first) and @held[later] is some(second) and first >= second {
+        @held[later] = none
+      }
+    }
+  }
+}
+
+// An early mistake can take very long to back out of, so this keeps starting again, with more
+// patience each time. The ratios were tuned on crowded terms of 6 to 100 pairs.
+fn Search.run(edit self) -> Outcome {
+  for group in 0..@groups.size { @enqueue(group) }
+  if not @propagate() { return :impossible }
+
+  var patience = 8
+  loop {
+    if @bump(patience * 50) { return :found(@timetable()) }
+    outcome = @descend(patience)
+    if outcome is not :undecided or @effort <= 0 { return outcome }
+    patience += patience / 8
+  }
+}
+
+// Gives a displaced task a day, which may displace others, and repeats. Returns true if that
+// settled them all.
+fn Search.bump(edit self, patience: Int) -> Bool {
+  var displaced = List<Size>()
+  for task in 0..@options.size {
+    if @settled_day(task) is none { displaced.push(task) }
+  }
+
+  for _ in 0..4 * displaced.size + patience {
+    if displaced.is_empty() or @effort <= 0 { break }
+    task = displaced.swap_remove(@rng.below(displaced.size))
+    rivals = @rivals(task)
+    day = @least_disruptive_day(task, rivals)
+    for rival in rivals {
+      if rival.days.includes(day) and @held[rival.task].take() is not none {
+        displaced.push(rival.task)
+      }
+    }
+
+    @held[task] = day
+    @bumps[task] += 1
+  }
+
+  displaced.is_empty()
+}
+
+// Searches until it has an answer, or has met `patience` dead ends.
+fn Search.descend(edit self, patience: Int) -> Outcome {
+  var decisions = List<Decision>(), dead_ends = 0
+  loop {
+    task = @hardest_displaced_task() else return :found(@timetable())
+    if dead_ends >= patience or @effort <= 0 { break }
+
+    rivals = @rivals(task)
+    day = @least_disruptive_day(task, rivals)
+    decisions.push(Decision { task, day, trail_size: @trail.size })
+    @restrict(task, Days.of([day]))
+    while not @propagate() {
+      dead_ends += 1
+      mistake = decisions.pop() else return :impossible
+      @go_back(mistake)
+      @restrict(mistake.task, @options[mistake.task].difference(Days.of([mistake.day])))
+    }
+  }
+
+  if decisions.first() is some(first) { @go_back(first) }
+  :undecided
+}
+
+// A task's held day if that's still an option, or else its only option. After `propagate`, no two
+// of these conflict, so the search is over as soon as every task has one.
+fn Search.settled_day(self, task: Size) -> Day? {
+  options = @options[task]
+  if @held[task] is some(day) and options.includes(day) { return day }
+  if options.size() == 1 { options.earliest() } else { none }
+}
+
+fn Search.timetable(self) -> List<Day> {
+  List.filled_by(@options.size, task => @settled_day(task) else panic("every task is settled"))
+}
+
+// Prefers a task with few options, in the groups where the search has got stuck before.
+fn Search.hardest_displaced_task(edit self) -> Size? {
+  @effort -= @options.size / 4
+  var hardest: Size? = none, least_freedom = F64.infinity()
+  for task, options in @options {
+    if @settled_day(task) is not none { continue }
+    dead_ends = @groups_of[task].sum(group => @groups[group].dead_ends)
+    freedom = F64(options.size()) / F64(1 + dead_ends)
+    if freedom < least_freedom {
+      hardest = task
+      least_freedom = freedom
+    }
+  }
+
+  hardest
+}
+
+// A settled task, and the days that another can't take without displacing it.
+type Rival { task: Size, days: Days }
+
+fn Search.rivals(edit self, task: Size) -> List<Rival> {
+  var rivals = List<Rival>()
+  for group in @groups_of[task] {
+    @effort -= @groups[group].work() / 2
+    for other in @groups[group].tasks {
+      if @settled_day(other) is some(day) {
+        rivals.push(Rival { task: other, days: Days.of([day]) })
+      }
+    }
+
+    for (earlier, later) in @groups[group].order {
+      if later == task and @settled_day(earlier) is some(day) {
+        rivals.push(Rival { task: earlier, days: @options[task].before(day) })
+      }
+
+      if earlier == task and @settled_day(later) is some(day) {
+        rivals.push(Rival { task: later, days: @options[task].after(day) })
+      }
+    }
+  }
+
+  rivals
+}
+
+// A rival counts for more each time that it's bumped, so that two tasks don't take a day from each
+// other forever. A tie is broken by lot.
+fn Search.least_disruptive_day(edit self, task: Size, rivals: [Rival]) -> Day {
+  var disruption = [0; max_afternoons]
+  for rival in rivals {
+    @effort -= rival.days.size() / 4
+    for day in rival.days.iter() { disruption[day] += 1 + @bumps[rival.task] }
+  }
+
+  var candidates = @options[task].iter().list()
+  @effort -= candidates.size / 2
+  @rng.shuffle(edit candidates)
+  candidates.min_by(day => disruption[day]) else panic("a displaced task has options")
+}
+
+// Draws the consequences of what has changed. Returns false at a dead end.
+fn Search.propagate(edit self) -> Bool {
+  var is_possible = true
+  while @queue.pop_front() is some(group) {
+    @groups[group].is_queued = false
+    if is_possible and not @narrow(group) {
+      @groups[group].dead_ends += 1
+      is_possible = false
+    }
+  }
+
+  is_possible
+}
+
+fn Search.narrow(edit self, group: Size) -> Bool {
+  size = @groups[group].tasks.size
+  @effort -= @groups[group].work() + size * size / 64
+
+  for at in 0..@groups[group].order.size {
+    (earlier, later) = @groups[group].order[at]
+    @restrict(later, @options[later].after(@options[earlier].earliest() else return false))
+  }
+
+  for at in reverse 0..@groups[group].order.size {
+    (earlier, later) = @groups[group].order[at]
+    @restrict(earlier, @options[earlier].before(@options[later].latest() else return false))
+  }
+
+  var options = @groups[group].tasks.map(task => @options[task])
+  if not distinct.narrow(edit options) { return false }
+  for at, days in options { @restrict(@groups[group].tasks[at], days) }
+  true
+}
+
+fn Search.restrict(edit self, task: Size, days: Days) {
+  if days == @options[task] { return }
+  @trail.push((task, @options[task]))
+  @options[task] = days
+  [pair, bench] = @groups_of[task]
+  @enqueue(pair)
+  @enqueue(bench)
+}
+
+fn Search.enqueue(edit self, group: Size) {
+  if @groups[group].is_queued { return }
+  @groups[group].is_queued = true
+  @queue.push_back(group)
+}
+
+// Restores the options as they were before this decision.
+fn Search.go_back(edit self, decision: Decision) {
+  for (task, days) in reverse @trail[decision.trail_size..] { @options[task] = days }
+  @trail.truncate(decision.trail_size)
+}

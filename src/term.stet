@@ -34,17 +34,34 @@ pub type TermFault = unknown_time_zone | unknown_prerequisite | circular_prerequ
 
 pub fn Term.fault(self) -> TermFault? {
   if tzdata.load(@time_zone) is none { return :unknown_time_zone }
+  for _, experiment in @experiments {
+    if not experiment.after.all(name => @experiments.has(name)) { return :unknown_prerequisite }
+  }
 
+  if @experiments_in_order() is none { :circular_prerequisites } else { none }
+}
+
+// Lists each experiment after its prerequisites. Returns none if they go round in a circle.
+pub fn Term.experiments_in_order(self) -> List<Name>? {
   var edges = List<(Name, Name)>()
   for name, experiment in @experiments {
-    for prerequisite in experiment.after {
-      if not @experiments.has(prerequisite) { return :unknown_prerequisite }
-      edges.push((name, prerequisite))
-    }
+    for prerequisite in experiment.after { edges.push((name, prerequisite)) }
   }
 
-  match graph.dependency_order(@experiments.keys(), edges) {
-    :cycle(_) => :circular_prerequisites
-    :sorted(_) => none
-  }
+  :sorted(names) = graph.dependency_order(@experiments.keys(), edges) else return none
+  names
+}
+
+// The date at the laboratory, and whether that day's session has started.
+pub data Now { today: Date, has_started: Bool }
+
+pub fn Term.local_time(self, moment: Moment) -> Now {
+  zone = tzdata.load(@time_zone) else panic("a term's time zone is checked as it's set")
+  local = zone.to_local(moment)
+  Now { today: local.date, has_started: local.time >= @starts_at }
+}
+
+// Whether that afternoon has yet to start, so that a session can still be arranged for it.
+pub fn Now.is_before(self, date: Date) -> Bool {
+  @today < date or (@today == date and not @has_started)
 }

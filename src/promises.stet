@@ -1,0 +1,100 @@
+// What the service promises of a timetable, for claims to name. These are written from the stored
+// facts alone, and call none of the code that they judge.
+import time { Date }
+import ./course { Course, Pair }
+import ./term { Name, Now }
+import ./timetable { Timetable }
+
+spec fn is_outstanding(pair: Pair, experiment: Name) -> Bool {
+  is_required = match pair.enrolment.required {
+    some(required) => required.has(experiment)
+    none => true
+  }
+
+  is_required and not pair.done.has(experiment)
+}
+
+spec fn can_take_place(course: Course, pair: Pair, experiment: Name, date: Date) -> Bool {
+  enrolment = pair.enrolment
+  is_out_of_use = course.outages.get(experiment) is some(outages) and any outage in outages {
+    outage.from <= date and not (outage.through is some(last) and last < date)
+  }
+
+  course.term.afternoons.has(date)
+    and (enrolment.extra.has(date) or enrolment.weekdays.any(day => day.number == date.weekday()))
+    and not enrolment.absent.has(date)
+    and not is_out_of_use
+}
+
+// The pair has a session for each required experiment that it hasn't done.
+pub spec fn finishes(course: Course, timetable: Timetable, name: Name) -> Bool {
+  course.pairs.get(name) is some(pair)
+    and timetable.get(name) is some(plan)
+    and every experiment, _ in course.term.experiments {
+      if is_outstanding(pair, experiment) { plan.has(experiment) }
+    }
+}
+
+// A pair's plan has each session that it chose on the date that it chose, unless that date is past
+// or the session can't take place.
+pub spec fn keeps_choices(course: Course, now: Now, timetable: Timetable) -> Bool {
+  every name, plan in timetable {
+    course.pairs.get(name) is some(pair) and every experiment, date in pair.bookings {
+      if now.today <= date and can_take_place(course, pair, experiment, date) {
+        plan.get(experiment) == date
+      }
+    }
+  }
+}
+
+// Each prerequisite of a session is done, or has a session on an earlier date.
+pub spec fn puts_prerequisites_first(course: Course, timetable: Timetable) -> Bool {
+  every name, plan in timetable {
+    course.pairs.get(name) is some(pair) and every bench, date in plan {
+      course.term.experiments.get(bench) is some(experiment) and every earlier in experiment.after {
+        pair.done.has(earlier) or (plan.get(earlier) is some(first) and first < date)
+      }
+    }
+  }
+}
+
+// No other pair has a session's bench on that date, either in its plan or by a booking.
+pub spec fn shares_no_bench(course: Course, timetable: Timetable) -> Bool {
+  every name, plan in timetable {
+    every bench, date in plan {
+      (every other, theirs in timetable { other == name or theirs.get(bench) != date })
+        and (every other, pair in course.pairs {
+          other == name or pair.bookings.get(bench) != date
+        })
+    }
+  }
+}
+
+pub spec fn has_one_bench_at_a_time(timetable: Timetable) -> Bool {
+  every _, plan in timetable {
+    every bench, date in plan {
+      every other, other_date in plan { other == bench or other_date != date }
+    }
+  }
+}
+
+// Each session can take place. It has yet to start, unless it's one that was booked for today.
+pub spec fn can_be_attended(course: Course, now: Now, timetable: Timetable) -> Bool {
+  every name, plan in timetable {
+    course.pairs.get(name) is some(pair) and every bench, date in plan {
+      can_take_place(course, pair, bench, date)
+        and now.today <= date
+        and (now.today < date or not now.has_started or pair.bookings.get(bench) == date)
+    }
+  }
+}
+
+// All of the above, for the pairs that the timetable includes.
+pub spec fn is_sound(course: Course, now: Now, timetable: Timetable) -> Bool {
+  (every name, _ in timetable { finishes(course, timetable, name) })
+    and keeps_choices(course, now, timetable)
+    and puts_prerequisites_first(course, timetable)
+    and shares_no_bench(course, timetable)
+    and has_one_bench_at_a_time(timetable)
+    and can_be_attended(course, now, timetable)
+}

@@ -1,0 +1,118 @@
+// Turns a course into numbered tasks for the search, and the search's answer into a timetable.
+import time { Date }
+import ./course { Course, Pair }
+import ./days { Day, Days }
+import ./search { Task }
+import ./term { Name, Now }
+import ./timetable { Timetable }
+
+// The search effort for one change, which is about a third of a second's worth. Other changes wait
+// for it, and the store stops one that takes about a second.
+pub const max_effort = 15_000_000
+
+// A timetable from here hasn't been checked yet.
+pub type Proposal = found(Timetable) | impossible | undecided
+
+// A task with all of the days that it could be moved to, and the day that its booking fixes it on.
+// Its `after` counts from the pair's first task.
+type Need { task: Task, booked: Day? }
+
+pub type Planner {
+  days: Map<Date, Day>,  // in order
+  benches: List<Name>,   // with prerequisites first
+  needs: Map<Name, List<Need>> = Map(),
+}
+
+pub fn Planner.new(course: Course, now: Now) -> Planner {
+  benches =
+    course.term.experiments_in_order() else panic("a term is checked for cycles as it's set")
+  var planner = Planner { days: Map(), benches }
+  for day, date in course.term.afternoons.keys().sorted() { planner.days[date] = Day(day) }
+
+  free = planner.benches.map(bench => planner.free_days(course, now, bench))
+  for name, pair in course.pairs {
+    planner.needs[name] = planner.needs_of(course, now, pair, free)
+  }
+
+  planner
+}
+
+fn Planner.days_where(self, is_wanted: fn(Date) -> Bool) -> Days {
+  var days = Days()
+  for date, day in @days {
+    if is_wanted(date) { days.add(day) }
+  }
+
+  days
+}
+
+// The days to come on which the bench works, and nobody has booked it.
+fn Planner.free_days(self, course: Course, now: Now, bench: Name) -> Days {
+  booked = Set.of(course.pairs.filter_map((_, pair) => pair.bookings.get(bench)))
+  @days_where(
+    date => now.is_before(date) and not course.is_broken(bench, date) and not booked.has(date)
+  )
+}
+
+fn Planner.needs_of(self, course: Course, now: Now, pair: Pair, free: [Days]) -> List<Need> {
+  attended = @days_where(date => pair.enrolment.attends(date))
+  var needs = List<Need>(), positions = Map<Name, Size>()
+  for bench, name in @benches {
+    if not pair.needs(name) { continue }
+    after = course.term.experiments[name].after.filter_map(earlier => positions.get(earlier))
+    var days = attended.intersection(free[bench]), booked: Day? = none
+    if pair.bookings.get(name) is some(date) and course.stands(now, pair, name, date) {
+      booked = @days[date]
+      days.add(@days[date])
+    }
+
+    positions[name] = needs.size
+    needs.push(Need { task: Task { pair: @needs.size, bench, days, after }, booked })
+  }
+
+  needs
+}
+
+// Looks for a timetable for these pairs that's close to the held one. It keeps clear of every
+// pair's bookings.
+pub fn Planner.propose(self, pairs: [Name], held: Timetable, edit effort: Int) -> Proposal {
+  var tasks = List<Task>()
+  for pair in pairs {
+    first = tasks.size
+    for Need { task, booked } in @needs[pair] {
+      held_date = held.get(pair)?.get(@benches[task.bench])
+      tasks.push(Task {
+        ..task,
+        days: if booked is some(day) { Days.of([day]) } else { task.days },
+        after: task.after.map(position => Size(first + position)),
+        held: if held_date is some(date) { @days.get(date) } else { none },
+      })
+    }
+  }
+
+  match search.solve(tasks, edit effort) {
+    :found(days) => :found(@timetable_of(pairs, tasks, days))
+    :impossible => :impossible
+    :undecided => :undecided
+  }
+}
+
+fn Planner.timetable_of(self, pairs: [Name], tasks: [Task], days: [Day]) -> Timetable {
+  var timetable: Timetable = Map()
+  for pair in pairs { timetable[pair] = Map() }
+  for at, task in tasks {
+    timetable[@needs.key_at(task.pair)][@benches[task.bench]] = @days.key_at(days[at])
+  }
+
+  timetable
+}
+
+// The experiments that the pair needs, and that have no free afternoon which it attends.
+pub fn Planner.unavailable_experiments(self, pair: Name) -> List<Name> {
+  @needs[pair].filter(need => need.task.days.is_empty()).map(need => @benches[need.task.bench])
+}
+
+// Whether the pair could finish if it moved its own bookings, and had every free bench to itself.
+pub fn Planner.fits_by_rebooking(self, pair: Name, edit effort: Int) -> Bool {
+  search.solve(@needs[pair].map(need => need.task), edit effort) is :found(_)
+}

@@ -1,0 +1,109 @@
+// Mends the fallback timetable after something that can't be refused, such as a broken bench or a
+// day that has gone by, and says who is left stranded.
+import json { Json }
+import ./course { Course }
+import ./planner { Planner, max_effort }
+import ./promises
+import ./term { Name, Now }
+import ./timetable { Timetable, passes_check, plan_works }
+
+pub type Reason =
+  | no_afternoon_left   // Some experiment has no afternoon left for this pair.
+  | own_bookings        // Its bookings leave no room for their prerequisites or its other sessions.
+  | too_few_afternoons  // It couldn't finish even with every free bench to itself.
+  | crowded_out         // It could finish, but not along with the pairs that are in the timetable.
+  | undecided           // The search gave up.
+
+pub data Stranding is Json { reason: Reason, unavailable: List<Name> = [] }
+
+pub data Repair { timetable: Timetable, stranded: Map<Name, Stranding> }
+
+pub fn repair(course: Course, now: Now, held: Timetable, effort: Int = max_effort) -> Repair {
+  claim promises.is_sound(course, now, result.timetable)
+  claim every name, _ in course.pairs { result.stranded.has(name) != result.timetable.has(name) }
+
+  planner = Planner(course, now)
+  var effort_for_all = effort / 2
+  (timetable, undecided) = match planner.propose(course.pairs.keys(), held, edit effort_for_all) {
+    :found(full) => (full, Set<Name>())
+    :impossible | :undecided =>
+      fit_in_turn(planner, by_priority(course, now, held), held, effort / 2)
+  }
+
+  if not passes_check(course, now, timetable) { panic("the search proposed a bad timetable") }
+
+  var stranded = Map<Name, Stranding>()
+  for name, _ in course.pairs {
+    if not timetable.has(name) { stranded[name] = explain(planner, name, undecided.has(name)) }
+  }
+
+  Repair { timetable, stranded }
+}
+
+// Pairs whose plans still work come first, and those that had no plan come last.
+fn by_priority(course: Course, now: Now, held: Timetable) -> List<List<Name>> {
+  var undisturbed = List<Name>(), disturbed = List<Name>(), unplanned = List<Name>()
+  for name, pair in course.pairs {
+    match held.get(name) {
+      some(plan) if plan_works(course, now, pair, plan) => undisturbed.push(name)
+      some(_) => disturbed.push(name)
+      none => unplanned.push(name)
+    }
+  }
+
+  // The undisturbed pairs already fit together, so they share one turn.
+  var turns: List<List<Name>> = [undisturbed]
+  for name in disturbed + unplanned { turns.push([name]) }
+  turns
+}
+
+// Adds each turn's pairs to the timetable if they fit with those before them. Also returns the
+// pairs that the search gave up on.
+fn fit_in_turn(
+  planner: Planner,
+  turns: [List<Name>],
+  held: Timetable,
+  effort: Int,
+) -> (Timetable, Set<Name>) {
+  var timetable: Timetable = Map(), undecided = Set<Name>()
+  var latest_plans = copy held, effort_left = effort
+  for at, pairs in turns {
+    if effort_left <= 0 {
+      undecided.extend(pairs)
+      continue
+    }
+
+    // Most turns take next to nothing, but a hard one mustn't use up what the later ones need.
+    var share = effort_left / min(turns.size - at, 8)
+    effort_left -= share
+    match planner.propose(timetable.keys() + pairs, latest_plans, edit share) {
+      :found(larger) => {
+        for name, plan in larger { latest_plans[name] = plan }
+        timetable = larger
+      }
+      :impossible => {}
+      :undecided => undecided.extend(pairs)
+    }
+
+    effort_left += share
+  }
+
+  (timetable, undecided)
+}
+
+// One pair by itself is a very small search.
+const effort_to_explain = 10_000
+
+fn explain(planner: Planner, pair: Name, is_undecided: Bool) -> Stranding {
+  unavailable = planner.unavailable_experiments(pair)
+  if not unavailable.is_empty() { return Stranding { reason: :no_afternoon_left, unavailable } }
+
+  var effort = effort_to_explain
+  reason: Reason = if planner.propose([pair], Map(), edit effort) is :impossible {
+    if planner.fits_by_rebooking(pair, edit effort) { :own_bookings } else { :too_few_afternoons }
+  } else {
+    if is_undecided { :undecided } else { :crowded_out }
+  }
+
+  Stranding { reason }
+}

@@ -1,0 +1,76 @@
+import ./course { Outage }
+import ./samples { march, morning_of, pair_on, two_pairs }
+
+fn Repair.reasons(self) -> Text {
+  @stranded.map((name, stranding) => "{name}: {stranding.reason.name}").join(", ")
+}
+
+// Makes a timetable for the course, changes the course, and repairs the timetable.
+fn repair_after(take course: Course, change: fn(edit Course), now: Now = morning_of(1)) -> Repair {
+  first = repair(course, morning_of(1), Map())
+  expect first.stranded.is_empty()
+  change(edit course)
+  repair(course, now, first.timetable)
+}
+
+fn broken_on(day: Int) -> Outage { Outage { from: march(day), through: march(day) } }
+
+test "a timetable that still works is left as it is" {
+  course = two_pairs([29, 1, 15, 8, 22])
+  first = repair(course, morning_of(1), Map())
+  expect repair(course, morning_of(1), first.timetable) == first
+}
+
+test "a course with no pairs, or with nothing left to do, strands nobody" {
+  var course = two_pairs([])
+  for _, edit pair in course.pairs { pair.done = Set.of([Name("lenses"), Name("michelson")]) }
+  expect repair(course, morning_of(31), Map()).reasons() == ""
+  course.pairs.clear()
+  expect repair(course, morning_of(31), Map()).reasons() == ""
+}
+
+test "a short outage is worked around" {
+  repaired =
+    repair_after(two_pairs([1, 8, 15, 22]), course => course.outages["lenses"] = [broken_on(1)])
+  expect repaired.reasons() == ""
+}
+
+test "a bench that stays broken strands only the pairs that still need it" {
+  repaired = repair_after(two_pairs([1, 8, 15]), course => {
+    course.pairs["ann"].sign_off("lenses")
+    course.outages["lenses"] = [Outage { from: march(1) }]
+  })
+
+  expect repaired.reasons() == "bo: no_afternoon_left"
+  expect repaired.stranded["bo"].unavailable == ["lenses"]
+}
+
+test "if only one pair can finish, it's the one whose plan wasn't disturbed" {
+  var course = two_pairs([1, 8, 15])
+  unlucky = Name(each("ann", "bo"))
+  course.pairs[unlucky].bookings["lenses"] = march(1)
+  repaired = repair_after(course, changed => changed.outages["lenses"] = [broken_on(1)])
+  expect repaired.reasons() == "{unlucky}: crowded_out"
+}
+
+test "a new pair doesn't push out one that has a plan" {
+  repaired = repair_after(two_pairs([1, 8, 15]), course => course.pairs["al"] = pair_on([:monday]))
+  expect repaired.reasons() == "al: crowded_out"
+}
+
+test "a pair is stranded sooner than have its booking moved" {
+  var course = two_pairs([1, 8, 15, 22, 29])
+  course.pairs["ann"].bookings["michelson"] = march(8)
+  repaired = repair_after(course, changed => changed.outages["lenses"] = [broken_on(1)])
+  expect repaired.reasons() == "ann: own_bookings"
+}
+
+test "pairs that let the term go by are stranded" {
+  repaired = repair_after(two_pairs([1, 8, 15]), _ => {}, morning_of(9))
+  expect repaired.reasons() == "ann: too_few_afternoons, bo: too_few_afternoons"
+}
+
+test "a search that gives up says so" {
+  repaired = repair(two_pairs([1, 8, 15]), morning_of(1), Map(), effort: 0)
+  expect repaired.reasons() == "ann: undecided, bo: undecided"
+}

@@ -14,7 +14,7 @@ spec fn is_outstanding(pair: Pair, experiment: Name) -> Bool {
   is_required and not pair.done.has(experiment)
 }
 
-spec fn can_take_place(course: Course, pair: Pair, experiment: Name, date: Date) -> Bool {
+pub spec fn can_take_place(course: Course, pair: Pair, experiment: Name, date: Date) -> Bool {
   enrolment = pair.enrolment
   is_out_of_use = course.outages.get(experiment) is some(outages) and any outage in outages {
     outage.from <= date and not (outage.through is some(last) and last < date)

@@ -1,0 +1,124 @@
+// Decides whether a pair may have the session that it picks, and which others it could have.
+import time { Date }
+import ./course { Contradiction, Course, Obstacle }
+import ./planner { Planner, max_effort }
+import ./promises
+import ./term { Name, Now }
+import ./timetable { Timetable, passes_check }
+
+pub data Choice { pair: Name, experiment: Name, date: Date }
+
+pub type Refusal =
+  | too_late
+  | bench_taken
+  | obstacle(Obstacle)
+  | contradiction(Contradiction)
+  | would_strand
+  | undecided
+
+// The course with the choice booked, and a timetable in which every pair finishes it.
+pub data Confirmation { course: Course, timetable: Timetable }
+
+// Books a session, in place of any that the pair had for that experiment, or fails with a Refusal.
+pub fn choose(
+  course: Course,
+  now: Now,
+  held: Timetable,
+  choice: Choice,
+  effort: Int = max_effort,
+) -> Confirmation {
+  require course.pairs.has(choice.pair)
+  claim if succeeds { promises.is_sound(result.course, now, result.timetable) }
+  claim if succeeds {
+    every name, _ in course.pairs { promises.finishes(result.course, result.timetable, name) }
+  }
+
+  claim if succeeds { only_adds(choice, course, result.course) }
+  claim if succeeds {
+    result.timetable.get(choice.pair)?.get(choice.experiment) == choice.date
+  }
+
+  booked = with_booking(course, now, choice)
+  var effort_left = effort
+  timetable = match Planner(booked, now).propose(booked.pairs.keys(), held, edit effort_left) {
+    :found(proposed) => proposed
+    :impossible => fail Refusal.would_strand
+    :undecided => fail Refusal.undecided
+  }
+
+  is_full = course.pairs.all((name, _) => timetable.has(name))
+  if not (is_full and passes_check(booked, now, timetable)) {
+    panic("the search proposed a bad timetable")
+  }
+
+  prove timetable.has(choice.pair)
+  prove promises.keeps_choices(booked, now, timetable)
+  Confirmation { course: booked, timetable }
+}
+
+// Makes the booking, unless it's wrong for a reason that takes no search to see.
+fn with_booking(course: Course, now: Now, choice: Choice) -> Course {
+  require course.pairs.has(choice.pair)
+  claim if succeeds { only_adds(choice, course, result) }
+  claim if succeeds {
+    now.today <= choice.date
+      and promises.can_take_place(result, result.pairs[choice.pair], choice.experiment, choice.date)
+  }
+
+  Choice { pair: name, experiment, date } = choice
+  var pair = course.pairs[name]
+  if not now.is_before(date) { fail Refusal.too_late }
+  if course.obstacle(pair, experiment, date) is some(obstacle) { fail Refusal.obstacle(obstacle) }
+
+  pair.bookings[experiment] = date
+  if pair.contradiction(course.term, now) is some(found) { fail Refusal.contradiction(found) }
+  if course.pairs.any((other, rival) => other != name and rival.bookings.get(experiment) == date) {
+    fail Refusal.bench_taken
+  }
+
+  var booked = course
+  booked.pairs[name] = pair
+  booked
+}
+
+// The choice is booked, and everything else is as it was, including every other booking.
+spec fn only_adds(choice: Choice, before: Course, after: Course) -> Bool {
+  identical(after.term, before.term)
+    and identical(after.outages, before.outages)
+    and (every name: Name {
+      name == choice.pair or identical(after.pairs.get(name), before.pairs.get(name))
+    })
+    and before.pairs.get(choice.pair) is some(was)
+    and after.pairs.get(choice.pair) is some(pair)
+    and identical(pair.enrolment, was.enrolment)
+    and identical(pair.done, was.done)
+    and pair.bookings.get(choice.experiment) == choice.date
+    and every other: Name {
+      other == choice.experiment or pair.bookings.get(other) == was.bookings.get(other)
+    }
+}
+
+// The dates, in order, on which a choice of this experiment would be confirmed. They share a few
+// choices' worth of effort, so one that takes a very long search may be left out.
+pub fn safe_dates(
+  course: Course,
+  now: Now,
+  held: Timetable,
+  pair: Name,
+  experiment: Name,
+) -> List<Date> {
+  require course.pairs.has(pair)
+
+  dates = course.term.afternoons.keys().sorted().filter(date => {
+    now.is_before(date) and course.obstacle(course.pairs[pair], experiment, date) is none
+  })
+
+  effort = 4 * max_effort / max(dates.size, 4)
+  dates.filter(date => {
+    _ = choose(course, now, held, Choice { pair, experiment, date }, effort) catch _ {
+      return false
+    }
+
+    true
+  })
+}

@@ -1,4 +1,5 @@
 // The facts that a timetable has to fit: the term, the pairs with their bookings, and the outages.
+import json { Json }
 import time { Date }
 import ./term { Dates, Name, Names, Now, Term }
 
@@ -13,7 +14,7 @@ pub table Weekday | number: Int {
 }
 
 // When a pair attends, and what it has to do. With no `required`, that's every experiment.
-pub data Enrolment {
+pub data Enrolment is Json {
   weekdays: Set<Weekday>,
   extra: Dates = Set(),
   absent: Dates = Set(),

@@ -9,12 +9,16 @@ import server/http
 import server/members
 import server/saved_state
 import ./accounts
+import ./pair_routes
 import ./state { database, instructor_role }
 import ./term_routes
+import ./timetable_routes
 
 fn add_routes(edit router: http.Router<Text>) {
   accounts.add_routes(edit router)
   term_routes.add_routes(edit router)
+  pair_routes.add_routes(edit router)
+  timetable_routes.add_routes(edit router)
   router.health("/healthz", () => true)
 }
 
@@ -26,7 +30,9 @@ fn main() {
   system.private_file_modes()  // so that this machine's other users can't read what it saves
   host = settings.host("HOST") else "127.0.0.1"
   port = settings.port("PORT") else 8080
-  http_config = http.Config { max_body: 65_536, staff_role: instructor_role }
+
+  // Nearly every route may search for a timetable, which planner.max_effort limits.
+  http_config = http.Config { max_body: 65_536, cpu: 2s, staff_role: instructor_role }
 
   // Check the settings first, since opening the data may upgrade it, and that can't be undone.
   http_config.validate(host)

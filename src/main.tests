@@ -1,6 +1,7 @@
 // These tests run the real server on a simulated network, disk and clock. Each begins on the
 // morning of Monday 2027-03-01.
-import server/scenarios { TestClient, anonymous, as_user, kill, start }
+import json
+import server/scenarios { Reply, TestClient, anonymous, as_user, kill, start }
 
 const environment: List<Text> = ["INSTRUCTOR_NAME=fresnel", "INSTRUCTOR_PASSWORD=fresnel password"]
 
@@ -19,11 +20,27 @@ const short_term = `
   }
   `
 
+fn enrol(instructor: TestClient, name: Str, weekdays: [Str]) -> Reply {
+  enrolment = json.object().put("weekdays", weekdays)
+  pair = json.object().put("name", name).put("password", "{name} password")
+  instructor.post("/pairs", pair.object("enrolment", enrolment).finish())
+}
+
+// Sets up the short term with Ann's pair and Bo's on Mondays, and passes the instructor to `scene`.
+fn with_course(scene: fn(TestClient)) {
+  with_server(() => {
+    instructor = log_in("fresnel")
+    expect instructor.put("/term", short_term).status() == 200
+    for name in ["ann", "bo"] { expect enrol(instructor, name, ["monday"]).status() == 201 }
+    scene(instructor)
+  })
+}
+
 test "the term outlasts a crash" with scenarios {
   with_server(() => {
     instructor = log_in("fresnel")
     expect anonymous().put("/term", short_term).status() == 401
-    expect instructor.put("/term", short_term).status() == 204
+    expect instructor.put("/term", short_term).status() == 200
 
     kill()
     start([])
@@ -45,5 +62,49 @@ test "a term that makes no sense is refused" with scenarios {
       reply = instructor.put("/term", `{"afternoons": [], ` + fields + "}")
       expect reply.status() == 400 and reply.text_at("error") == code
     }
+  })
+}
+
+test "a pair sees its own fallback, and nobody else's" with scenarios {
+  with_course(instructor => {
+    ann = log_in("ann")
+    fallback = ann.get("/pairs/ann").json_at("fallback")
+    expect fallback == instructor.get("/timetable").json_at("pairs.ann.fallback")
+    expect ann.get("/pairs/bo").status() == 404
+    expect ann.get("/timetable").status() == 403
+  })
+}
+
+test "a pair that doesn't fit is stranded until the instructor makes room" with scenarios {
+  with_course(instructor => {
+    expect enrol(instructor, "cy", ["monday"]).text_at("stranded.cy.reason") == "crowded_out"
+    expect log_in("cy").get("/pairs/cy").text_at("stranded.reason") == "crowded_out"
+
+    reply = if each(true, false) {
+      instructor.put("/pairs/cy/enrolment", `{"weekdays": ["tuesday"]}`)
+    } else {
+      instructor.delete("/pairs/bo")
+    }
+
+    expect reply.json_at("stranded") == `{}`
+  })
+}
+
+test "a name is taken until its pair is withdrawn, which logs the pair out" with scenarios {
+  with_course(instructor => {
+    ann = log_in("ann")
+    expect enrol(instructor, "ann", ["tuesday"]).status() == 409
+    expect instructor.delete("/pairs/ann").status() == 200
+    expect enrol(instructor, "ann", ["tuesday"]).status() == 201
+    expect ann.get("/pairs/ann").status() == 401
+  })
+}
+
+test "a change that contradicts a pair's record isn't saved" with scenarios {
+  with_course(instructor => {
+    before = instructor.get("/timetable").body
+    reply = instructor.put("/pairs/bo/enrolment", `{"weekdays": [], "required": ["michelson"]}`)
+    expect reply.status() == 409 and reply.text_at("error") == "prerequisite_not_required"
+    expect instructor.get("/timetable").body == before
   })
 }

@@ -2,6 +2,7 @@
 import error
 import server/http { Request, Response, SignedIn, Staff }
 import server/verbs { Verbs }
+import ./changes
 import ./state { database }
 import ./term { Term, TermFault }
 
@@ -19,9 +20,9 @@ fn show_term(_: SignedIn<Text>, request: Request) -> Term {
 fn set_term(caller: Staff<Text>, request: Request, term: Term) -> Response {
   if term.fault() is some(fault) { fail error.bad_request(explain(fault), code: "{fault}") }
 
-  database.write(request, caller, (state, _) => {
+  database.write(request, caller, (state, tx) => {
     state.term = term
-    http.empty(204)
+    changes.settle(edit state, tx)
   })
 }
 

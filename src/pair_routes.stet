@@ -1,0 +1,54 @@
+// The instructor's routes for pairs.
+import error
+import json { Json }
+import server/http { Request, Response, Staff }
+import server/members
+import server/verbs { Verbs }
+import ./changes
+import ./course { Enrolment, Pair }
+import ./state { database, max_pairs }
+import ./term { Name }
+
+pub fn add_routes(edit router: http.Router<Text>) {
+  router.with(members.slow, group => group.write("POST /pairs", enrol))
+
+  // allow(mass-assignment): the instructor sets every field of an enrolment.
+  router.write("PUT /pairs/:pair/enrolment", set_enrolment)
+  router.write("DELETE /pairs/:pair", withdraw)
+}
+
+data NewPair is Json { name: Name, password: Text, enrolment: Enrolment }
+
+fn enrol(caller: Staff<Text>, request: Request, new: NewPair) -> Response {
+  password = members.hash_password(new.password, database)
+  database.write(request, caller, (state, tx) => {
+    if state.pairs.size() >= max_pairs {
+      fail error.conflict("A course can have {max_pairs} pairs.", code: "too_many_pairs")
+    }
+
+    member = members.add_account(edit tx, new.name, password, database)
+    state.pairs.insert(new.name, Pair { account: member.id, enrolment: new.enrolment })
+    changes.settle(edit state, tx, 201)
+  })
+}
+
+fn set_enrolment(
+  caller: Staff<Text>,
+  request: Request,
+  pair: Name,
+  enrolment: Enrolment,
+) -> Response {
+  database.write(request, caller, (state, tx) => {
+    state.pairs.put(pair, Pair { ..error.found(state.pairs.get(pair)), enrolment })
+    changes.settle(edit state, tx)
+  })
+}
+
+fn withdraw(caller: Staff<Text>, request: Request, pair: Name) -> Response {
+  database.write(request, caller, (state, tx) => {
+    record = error.found(state.pairs.get(pair))
+    members.remove_account(edit tx, record.account, members.as_staff(caller), database)
+    state.pairs.remove(pair)
+    changes.settle(edit state, tx)
+  })
+}

@@ -9,6 +9,7 @@ import server/http
 import server/members
 import server/saved_state
 import ./accounts
+import ./booking_routes
 import ./pair_routes
 import ./state { database, instructor_role }
 import ./term_routes
@@ -19,6 +20,7 @@ fn add_routes(edit router: http.Router<Text>) {
   term_routes.add_routes(edit router)
   pair_routes.add_routes(edit router)
   timetable_routes.add_routes(edit router)
+  booking_routes.add_routes(edit router)
   router.health("/healthz", () => true)
 }
 

@@ -3,7 +3,7 @@ import server/saved_state { Tx }
 import server/store
 import ./course { Course, Pair, Sessions }
 import ./term { Name, Term }
-import ./timetable { Timetable }
+import ./timetable { Timetable, passes_check }
 
 pub const instructor_role = 1
 pub const max_pairs = 100
@@ -42,12 +42,33 @@ pub State is saved_state.Stored {
     State { term, pairs, plans: _ } = after
     is_instructor = tx.role >= instructor_role
 
-    keeps_course = term == before.term and pairs.all_changes(before.pairs, (_, was, pair) => {
-      was is some(old_pair)
-        and pair is some(new_pair)
-        and new_pair == Pair { ..old_pair, bookings: new_pair.bookings }
+    only_bookings = term == before.term
+      and pairs.all_changes(
+        before.pairs,
+        (_, was, pair) => without_bookings(was) == without_bookings(pair),
+      )
+    tx.guard_rule("only the instructor changes the course", is_instructor or only_bookings)
+
+    are_own_bookings = pairs.all_changes(before.pairs, (_, was, pair) => {
+      was?.account == tx.user_id or (is_instructor and not has_new_choice(was, pair))
     })
 
-    tx.guard_rule("only the instructor changes the course", is_instructor or keeps_course)
+    tx.guard_rule("only a pair makes or moves its bookings", are_own_bookings)
+
+    has_no_choice = pairs.all_changes(before.pairs, (_, was, pair) => not has_new_choice(was, pair))
+    is_backed = has_no_choice or after.holds_full_timetable(tx.now)
+    tx.guard_rule("a choice is saved with a full timetable", is_backed)
   }
+}
+
+fn without_bookings(row: Pair?) -> Pair? { row.map(pair => Pair { ..pair, bookings: Map() }) }
+
+fn has_new_choice(before: Pair?, after: Pair?) -> Bool {
+  after is some(pair) and pair.bookings.any((name, date) => before?.bookings.get(name) != date)
+}
+
+fn State.holds_full_timetable(self, moment: Moment) -> Bool {
+  (course, held) = (@course(), @held())
+  course.pairs.all((name, _) => held.has(name))
+    and passes_check(course, @term.local_time(moment), held)
 }

@@ -1,13 +1,14 @@
 // The routes that show where pairs stand. Each repairs the held timetable without saving it, since
 // a pair can be stranded just by an afternoon going by.
 import json { Json }
+import time { Date }
 import server/http { Request, SignedIn, Staff }
 import server/verbs { Verbs }
 import ./access
-import ./course { Course, Enrolment, Sessions }
+import ./course { Course, Enrolment, Pair, Sessions }
 import ./repair { Repair, Stranding, repair }
 import ./state { database }
-import ./term { Name }
+import ./term { Name, Now }
 
 pub fn add_routes(edit router: http.Router<Text>) {
   router.read("GET /timetable", show_timetable)
@@ -20,16 +21,27 @@ data TimetableView is Json { stranded: Map<Name, Stranding>, pairs: Map<Name, Pa
 data PairView is Json {
   enrolment: Enrolment,
   done: Set<Name>,
+  bookings: Map<Name, BookingView>,
   fallback: Sessions?,
   stranded: Stranding?,
 }
+
+data BookingView { date: Date, status: Status }
+
+type Status =
+  | confirmed
+  | missed
+  | bench_broken
+  | laboratory_closed
+  | not_attending
+  | awaiting_prerequisite
 
 fn show_timetable(_: Staff<Text>, request: Request) -> TimetableView {
   moment = Clock.now()
   database.read(request, state => {
     (course, now) = (state.course(), state.term.local_time(moment))
     repaired = repair(course, now, state.held())
-    pairs = Map.of(course.pairs.keys(), name => (name, pair_view(course, repaired, name)))
+    pairs = Map.of(course.pairs.keys(), name => (name, pair_view(course, now, repaired, name)))
     TimetableView { stranded: repaired.stranded, pairs }
   })
 }
@@ -39,16 +51,43 @@ fn show_pair(caller: SignedIn<Text>, request: Request, pair: Name) -> PairView {
   database.read(request, state => {
     _ = access.visible_pair(state, pair, caller.id, caller.role)
     (course, now) = (state.course(), state.term.local_time(moment))
-    pair_view(course, repair(course, now, state.held()), pair)
+    pair_view(course, now, repair(course, now, state.held()), pair)
   })
 }
 
-fn pair_view(course: Course, repaired: Repair, name: Name) -> PairView {
+fn pair_view(course: Course, now: Now, repaired: Repair, name: Name) -> PairView {
   pair = course.pairs[name]
+  var bookings = Map<Name, BookingView>()
+  for experiment, date in pair.bookings {
+    status = booking_status(course, now, pair, experiment, repaired.stranded.has(name))
+    bookings[experiment] = BookingView { date, status }
+  }
+
   PairView {
     enrolment: pair.enrolment,
     done: pair.done,
+    bookings,
     fallback: repaired.timetable.get(name),
     stranded: repaired.stranded.get(name),
+  }
+}
+
+fn booking_status(
+  course: Course,
+  now: Now,
+  pair: Pair,
+  experiment: Name,
+  is_stranded: Bool,
+) -> Status {
+  date = pair.bookings[experiment]
+  is_prepared = pair.done.has_all(course.term.experiments[experiment].after)
+  match course.obstacle(pair, experiment, date) {
+    some(:bench_broken) => :bench_broken
+    some(:laboratory_closed) => :laboratory_closed
+    some(:not_attending) => :not_attending
+    none if date < now.today => :missed
+    // With no plan, nothing says that the prerequisites will be done in time.
+    none if is_stranded and not is_prepared => :awaiting_prerequisite
+    none => :confirmed
   }
 }

@@ -1,0 +1,109 @@
+// The routes by which a pair chooses its sessions.
+import error
+import json { Json }
+import time { Date }
+import server/http { Request, Response, SignedIn }
+import server/verbs { Verbs }
+import ./access
+import ./changes
+import ./choices { Choice, Refusal }
+import ./course { Obstacle }
+import ./repair { repair }
+import ./state { State, database }
+import ./term { Name, Now }
+
+pub fn add_routes(edit router: http.Router<Text>) {
+  router.read("GET /pairs/:pair/options/:experiment", show_options)
+  router.write("PUT /pairs/:pair/bookings/:experiment", book)
+  router.write("DELETE /pairs/:pair/bookings/:experiment", cancel)
+}
+
+// `already_stranded` counts the pairs that can't finish as things are, which may be why there are
+// no safe dates.
+data Options is Json { safe_dates: List<Date>, already_stranded: Int }
+
+fn show_options(caller: SignedIn<Text>, request: Request, pair: Name, experiment: Name) -> Options {
+  moment = Clock.now()
+  database.read(request, state => {
+    _ = access.visible_pair(state, pair, caller.id, caller.role)
+    _ = error.found(state.term.experiments.get(experiment))
+    (course, now) = (state.course(), state.term.local_time(moment))
+    held = state.held()
+    Options {
+      safe_dates: choices.safe_dates(course, now, held, pair, experiment),
+      already_stranded: repair(course, now, held).stranded.size,
+    }
+  })
+}
+
+data Wanted is Json { date: Date }
+data Confirmed is Json { experiment: Name, date: Date }
+data Refused is Json { error: Text, message: Text, alternatives: Options }
+
+fn book(
+  caller: SignedIn<Text>,
+  request: Request,
+  pair: Name,
+  experiment: Name,
+  wanted: Wanted,
+) -> Response {
+  database.write(request, caller, (state, tx) => {
+    access.check_may_choose(state, pair, tx)
+    _ = error.found(state.term.experiments.get(experiment))
+    choice = Choice { pair, experiment, date: wanted.date }
+    confirm(edit state, state.term.local_time(tx.now), choice)
+    http.json_of(200, Confirmed { experiment, date: choice.date })
+  }) catch failure {
+    if failure.status != 409 or failure.cause is not :app { fail failure }
+
+    // These take a search each, so they're found after the change, where no other pair has to wait.
+    alternatives = show_options(caller, request, pair, experiment)
+    refused = Refused { error: failure.code, message: failure.public_message(), alternatives }
+    http.json(409, json.encode(refused))
+  }
+}
+
+fn confirm(edit state: State, now: Now, choice: Choice) {
+  confirmation = choices.choose(state.course(), now, state.held(), choice) catch refusal {
+    fail error_for(refusal)
+  }
+
+  state.pairs.put(choice.pair, confirmation.course.pairs[choice.pair])
+  state.hold(confirmation.timetable)
+}
+
+fn error_for(refusal: Refusal) -> error.Error {
+  match refusal {
+    :too_late => error.conflict("That afternoon has already started.", code: "too_late")
+    :bench_taken => error.conflict("Another pair has booked that session.", code: "bench_taken")
+    :obstacle(obstacle) => error.conflict(explain(obstacle), code: "{obstacle}")
+    :contradiction(found) => error.conflict(changes.explain(found), code: "{found}")
+    :would_strand =>
+      error.conflict("With that choice, some pair couldn't finish.", code: "would_strand")
+    :undecided => error.conflict("No full timetable was found in time.", code: "undecided")
+  }
+}
+
+fn explain(obstacle: Obstacle) -> error.Sentence {
+  match obstacle {
+    :laboratory_closed => "That isn't one of the term's afternoons."
+    :not_attending => "The pair doesn't attend on that afternoon."
+    :bench_broken => "The bench is out of use on that afternoon."
+  }
+}
+
+// The held timetable still works without the booking, so it needs no repair.
+fn cancel(caller: SignedIn<Text>, request: Request, pair: Name, experiment: Name) -> Response {
+  database.write(request, caller, (state, tx) => {
+    var record = access.visible_pair(state, pair, tx.user_id, tx.role)
+    date = error.found(record.bookings.swap_remove(experiment))
+
+    // Only its booking keeps a session in the timetable once it has started.
+    now = state.term.local_time(tx.now)
+    is_under_way = state.course().stands(now, record, experiment, date) and not now.is_before(date)
+    if is_under_way and not access.is_instructor(tx.role) { fail error_for(:too_late) }
+
+    state.pairs.put(pair, record)
+    http.empty(204)
+  })
+}

@@ -49,7 +49,7 @@ pub fn Pair.sign_off(edit self, experiment: Name) {
 }
 
 // The days on which a bench is broken. With no `through`, that's until further notice.
-pub data Outage { from: Date, through: Date? = none }
+pub data Outage is Json { from: Date, through: Date? = none }
   where from <= (through else from), "can't end before it begins"
 
 pub type Outages = List<Outage> where it.size <= 32

@@ -191,3 +191,50 @@ test "whatever fails, a confirmed choice is kept and nobody is stranded" with sc
     }
   })
 }
+
+test "a broken bench strands a pair, and no choice is confirmed until it's mended" with scenarios {
+  with_course(instructor => {
+    (ann, bo) = (log_in("ann"), log_in("bo"))
+    expect book(ann, "ann", "lenses", 8).status() == 200
+
+    broken = instructor.put("/benches/lenses", `{"outages": [{"from": "2027-03-05"}]}`)
+    expect broken.json_at("stranded") == `{"ann":{"reason":"crowded_out","unavailable":[]}}`
+    expect instructor.get("/timetable").json_at("stranded") == broken.json_at("stranded")
+    expect ann.get("/benches").text_at("lenses.outages.0.from") == "2027-03-05"
+    expect ann.get("/pairs/ann").json_at("bookings.lenses")
+      == `{"date":"2027-03-08","status":"bench_broken"}`
+    expect book(ann, "ann", "lenses", 15).text_at("error") == "bench_broken"
+    expect book(bo, "bo", "lenses", 1).json_at("alternatives")
+      == `{"safe_dates":[],"already_stranded":1}`
+
+    expect instructor.put("/benches/lenses", `{"outages": []}`).json_at("stranded") == `{}`
+    expect ann.get("/pairs/ann").json_at("bookings.lenses")
+      == `{"date":"2027-03-08","status":"confirmed"}`
+    expect book(bo, "bo", "lenses", 1).status() == 200
+  })
+}
+
+test "a pair that's stranded by its own booking can move it" with scenarios {
+  with_course(instructor => {
+    ann = log_in("ann")
+    expect instructor.delete("/pairs/bo").status() == 200
+    expect book(ann, "ann", "michelson", 8).status() == 200
+
+    outage = `{"outages": [{"from": "2027-03-01", "through": "2027-03-01"}]}`
+    expect instructor.put("/benches/lenses", outage).text_at("stranded.ann.reason")
+      == "own_bookings"
+    expect ann.get("/pairs/ann").json_at("bookings.michelson")
+      == `{"date":"2027-03-08","status":"awaiting_prerequisite"}`
+
+    expect book(ann, "ann", "michelson", 15).status() == 200
+    expect ann.get("/pairs/ann").text_at("fallback.lenses") == "2027-03-08"
+  })
+}
+
+test "an outage needs a real bench, and dates in order" with scenarios {
+  with_course(instructor => {
+    backward = `{"outages": [{"from": "2027-03-08", "through": "2027-03-01"}]}`
+    expect instructor.put("/benches/lenses", backward).status() == 400
+    expect instructor.put("/benches/prisms", `{"outages": []}`).status() == 404
+  })
+}

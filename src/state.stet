@@ -1,7 +1,7 @@
 // The stored data, and the rules that every change to it has to pass.
 import server/saved_state { Tx }
 import server/store
-import ./course { Course, Pair, Sessions }
+import ./course { Course, Outages, Pair, Sessions }
 import ./term { Name, Term }
 import ./timetable { Timetable, passes_check }
 
@@ -13,6 +13,7 @@ pub const max_pairs = 100
 pub type State {
   pub term: Term = Term { afternoons: Set(), experiments: Map() },
   pub pairs: store.Table<Name, Pair> = store.Table(),
+  pub outages: store.Table<Name, Outages> = store.Table(),
   plans: store.Table<Name, Sessions> = store.Table(),
 }
 
@@ -20,7 +21,9 @@ pub State is store.Tables
 
 pub const database = saved_state.Database<State>.new()
 
-pub fn State.course(self) -> Course { Course { term: @term, pairs: @pairs.all().to_map() } }
+pub fn State.course(self) -> Course {
+  Course { term: @term, pairs: @pairs.all().to_map(), outages: @outages.all().to_map() }
+}
 
 // The fallback timetable as of the last change. Some of its afternoons may have gone by since.
 pub fn State.held(self) -> Timetable { @plans.all().to_map() }
@@ -39,10 +42,11 @@ pub State is saved_state.Stored {
   keeps_members = true
 
   fn rules(before: State, after: State, edit tx: Tx) {
-    State { term, pairs, plans: _ } = after
+    State { term, pairs, outages, plans: _ } = after
     is_instructor = tx.role >= instructor_role
 
     only_bookings = term == before.term
+      and outages.all_changes(before.outages, (_, was, listed) => was == listed)
       and pairs.all_changes(
         before.pairs,
         (_, was, pair) => without_bookings(was) == without_bookings(pair),

@@ -30,6 +30,7 @@ test "only the instructor changes the course" {
   expect broken_rule("instructor", state => state.pairs.remove("bo")) is none
   expect broken_rule("ann", state => state.pairs.remove("bo")) == rule
   expect broken_rule("ann", state => state.term.time_zone = "Asia/Tokyo") == rule
+  expect broken_rule("ann", state => state.outages.put("lenses", [])) == rule
   expect broken_rule("ann", state => {
     _ = state.pairs.update("ann", pair => pair.sign_off("lenses"))
   }) == rule

@@ -1,16 +1,22 @@
-// The routes for the term.
+// The routes for the term and its benches.
 import error
+import json { Json }
 import server/http { Request, Response, SignedIn, Staff }
 import server/verbs { Verbs }
 import ./changes
+import ./course { Outages }
 import ./state { database }
-import ./term { Term, TermFault }
+import ./term { Name, Term, TermFault }
 
 pub fn add_routes(edit router: http.Router<Text>) {
   router.read("GET /term", show_term)
 
   // allow(mass-assignment): the instructor sets every field of the term.
   router.write("PUT /term", set_term)
+  router.read("GET /benches", show_benches)
+
+  // allow(mass-assignment): the instructor sets every field of an outage.
+  router.write("PUT /benches/:experiment", set_bench)
 }
 
 fn show_term(_: SignedIn<Text>, request: Request) -> Term {
@@ -22,6 +28,10 @@ fn set_term(caller: Staff<Text>, request: Request, term: Term) -> Response {
 
   database.write(request, caller, (state, tx) => {
     state.term = term
+    for bench in state.outages.all().keys() {
+      if not term.experiments.has(bench) { state.outages.remove(bench) }
+    }
+
     changes.settle(edit state, tx)
   })
 }
@@ -32,4 +42,23 @@ fn explain(fault: TermFault) -> error.Sentence {
     :unknown_prerequisite => "A prerequisite isn't one of the experiments."
     :circular_prerequisites => "An experiment would have to come after itself."
   }
+}
+
+data Bench is Json { outages: Outages }
+
+fn show_benches(_: SignedIn<Text>, request: Request) -> Map<Name, Bench> {
+  database.read(request, state => {
+    Map.of(
+      state.term.experiments.keys(),
+      name => (name, Bench { outages: state.outages.get(name) else [] }),
+    )
+  })
+}
+
+fn set_bench(caller: Staff<Text>, request: Request, experiment: Name, bench: Bench) -> Response {
+  database.write(request, caller, (state, tx) => {
+    _ = error.found(state.term.experiments.get(experiment))
+    state.outages.put(experiment, bench.outages)
+    changes.settle(edit state, tx)
+  })
 }

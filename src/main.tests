@@ -238,3 +238,58 @@ test "an outage needs a real bench, and dates in order" with scenarios {
     expect instructor.put("/benches/prisms", `{"outages": []}`).status() == 404
   })
 }
+
+test "two pairs book, attend and finish the course" with scenarios {
+  with_course(_ => {
+    weeks: List<List<(Str, Str)>> = [
+      [("ann", "lenses")],
+      [("ann", "michelson"), ("bo", "lenses")],
+      [("bo", "michelson")],
+    ]
+
+    for week, sessions in weeks {
+      for (name, experiment) in sessions {
+        expect book(log_in(name), name, experiment, 1 + 7 * week).status() == 200
+      }
+
+      wait(8h)
+      instructor = log_in("fresnel")
+      for (name, experiment) in sessions {
+        expect instructor.put("/pairs/{name}/done/{experiment}", "").json_at("stranded") == `{}`
+      }
+
+      wait(24h * 7 - 8h)
+    }
+
+    timetable = log_in("fresnel").get("/timetable")
+    expect timetable.json_at("stranded") == `{}` and timetable.json_at("pairs.bo.fallback") == `{}`
+    expect timetable.json_at("pairs.bo.done") == `["lenses","michelson"]`
+  })
+}
+
+test "a session that isn't signed off by midnight counts as missed until it is" with scenarios {
+  with_course(instructor => {
+    expect book(log_in("ann"), "ann", "lenses", 1).status() == 200
+    wait(14h)
+    expect instructor.get("/timetable").json_at("stranded") == `{}`
+
+    wait(1h)
+    timetable = instructor.get("/timetable")
+    expect timetable.text_at("pairs.ann.bookings.lenses.status") == "missed"
+    expect timetable.text_at("stranded.ann.reason") == "crowded_out"
+    expect instructor.put("/pairs/ann/done/lenses", "").json_at("stranded") == `{}`
+  })
+}
+
+test "an experiment is never signed off without its prerequisite" with scenarios {
+  with_course(instructor => {
+    (lenses, michelson) = ("/pairs/ann/done/lenses", "/pairs/ann/done/michelson")
+    expect instructor.put(michelson, "").text_at("error") == "prerequisite_not_done"
+    expect instructor.put(lenses, "").status() == 200
+    expect book(log_in("ann"), "ann", "lenses", 8).text_at("error") == "booking_not_needed"
+    expect instructor.put(michelson, "").status() == 200
+    expect instructor.delete(lenses).text_at("error") == "prerequisite_not_done"
+    expect instructor.delete(michelson).status() == 200
+    expect instructor.get("/pairs/ann").json_at("done") == `["lenses"]`
+  })
+}

@@ -15,6 +15,8 @@ pub fn add_routes(edit router: http.Router<Text>) {
   // allow(mass-assignment): the instructor sets every field of an enrolment.
   router.write("PUT /pairs/:pair/enrolment", set_enrolment)
   router.write("DELETE /pairs/:pair", withdraw)
+  router.write("PUT /pairs/:pair/done/:experiment", sign_off)
+  router.write("DELETE /pairs/:pair/done/:experiment", undo_sign_off)
 }
 
 data NewPair is Json { name: Name, password: Text, enrolment: Enrolment }
@@ -49,6 +51,25 @@ fn withdraw(caller: Staff<Text>, request: Request, pair: Name) -> Response {
     record = error.found(state.pairs.get(pair))
     members.remove_account(edit tx, record.account, members.as_staff(caller), database)
     state.pairs.remove(pair)
+    changes.settle(edit state, tx)
+  })
+}
+
+fn sign_off(caller: Staff<Text>, request: Request, pair: Name, experiment: Name) -> Response {
+  database.write(request, caller, (state, tx) => {
+    var record = error.found(state.pairs.get(pair))
+    _ = error.found(state.term.experiments.get(experiment))
+    record.sign_off(experiment)
+    state.pairs.put(pair, record)
+    changes.settle(edit state, tx)
+  })
+}
+
+fn undo_sign_off(caller: Staff<Text>, request: Request, pair: Name, experiment: Name) -> Response {
+  database.write(request, caller, (state, tx) => {
+    var record = error.found(state.pairs.get(pair))
+    if not record.done.swap_remove(experiment) { fail error.not_found() }
+    state.pairs.put(pair, record)
     changes.settle(edit state, tx)
   })
 }

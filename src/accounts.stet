@@ -1,12 +1,22 @@
-// Logging in and out. Nobody signs up by themselves.
-import server/http { Anyone, NoLimit, Request, Response, SignedIn }
+// Logging in and out, and passwords. Nobody signs up: the instructor enrols each pair.
+import error
+import json { Json }
+import server/account { Password }
+import server/http { Anyone, NoLimit, Request, Response, SignedIn, Staff }
 import server/members
 import server/verbs { Verbs }
 import ./state { database }
+import ./term { Name }
 
 pub fn add_routes(edit router: http.Router<Text>) {
   router.write("POST /logout", log_out)
-  router.with(members.slow, group => group.write("POST /login", log_in))
+
+  // These hash a password, so they get a longer time limit.
+  router.with(members.slow, group => {
+    group.write("POST /login", log_in)
+    group.write("PUT /password", change_password)
+    group.write("PUT /pairs/:pair/password", reset_password)
+  })
 }
 
 // server/members limits logins itself.
@@ -16,4 +26,29 @@ fn log_in(_: Anyone<NoLimit>, request: Request) -> Response {
 
 fn log_out(caller: SignedIn<Text>, request: Request) -> Response {
   members.log_out(request, caller, database)
+}
+
+data PasswordChange is Json { old_password: Password, new_password: Password }
+
+fn change_password(caller: SignedIn<Text>, request: Request, change: PasswordChange) -> Response {
+  PasswordChange { old_password, new_password } = change
+  members.new_password(request, caller, old_password, new_password, database, (_, member) => {
+    member.to_response()
+  })
+}
+
+data PasswordReset is Json { password: Text }
+
+fn reset_password(
+  caller: Staff<Text>,
+  request: Request,
+  pair: Name,
+  reset: PasswordReset,
+) -> Response {
+  password = members.hash_password(reset.password, database)
+  database.write(request, caller, (state, tx) => {
+    record = error.found(state.pairs.get(pair))
+    members.set_password(edit tx, record.account, password, members.as_staff(caller), database)
+    http.empty(204)
+  })
 }

@@ -2,6 +2,8 @@
 // morning of Monday 2027-03-01.
 import json
 import tasks
+import server/access_test { Customer }
+import server/request_search
 import server/scenarios { Reply, TestClient, anonymous, as_user, kill, start, wait }
 
 const environment: List<Text> = ["INSTRUCTOR_NAME=fresnel", "INSTRUCTOR_PASSWORD=fresnel password"]
@@ -292,4 +294,53 @@ test "an experiment is never signed off without its prerequisite" with scenarios
     expect instructor.delete(michelson).status() == 200
     expect instructor.get("/pairs/ann").json_at("done") == `["lenses"]`
   })
+}
+
+test "a pair changes its password, and the instructor resets a forgotten one" with scenarios {
+  with_course(instructor => {
+    change = `{"old_password": "ann password", "new_password": "fringes of light"}`
+    expect log_in("ann").put("/password", change).status() == 200
+    expect anonymous().post("/login", "name=ann&password=ann+password", :form).status() == 401
+    expect instructor.put("/pairs/ann/password", `{"password": "ann password"}`).status() == 204
+    expect log_in("ann").get("/pairs/ann").status() == 200
+  })
+}
+
+// The next two tests find the routes by themselves, and copy these requests.
+fn set_up_pair(name: Str) -> Customer {
+  instructor = log_in("fresnel")
+  _ = instructor.put("/term", short_term)
+  _ = enrol(instructor, name, ["monday"])
+  _ = instructor.put("/pairs/{name}/enrolment", `{"weekdays": ["monday", "tuesday"]}`)
+  _ = instructor.put("/benches/lenses", `{"outages": [{"from": "2027-03-09"}]}`)
+  _ = instructor.put("/pairs/{name}/done/lenses", "")
+  _ = instructor.delete("/pairs/{name}/done/lenses")
+
+  pair = log_in(name)
+  date = pair.get("/pairs/{name}/options/lenses").text_at("safe_dates.0")
+  _ = pair.put("/pairs/{name}/bookings/lenses", json.object().put("date", date).finish())
+  _ = pair.get("/pairs/{name}")
+  Customer {
+    people: [pair],
+    staff: [instructor],
+    staff_only: [
+      "PUT /term",
+      "PUT /benches/*",
+      "GET /timetable",
+      "POST /pairs",
+      "DELETE /pairs/:pair",
+      "/pairs/:pair/enrolment",
+      "/pairs/:pair/password",
+      "/pairs/:pair/done/*",
+    ],
+  }
+}
+
+test "each route keeps pairs apart" with scenarios {
+  set_time_limit(5m)
+  access_test.run(with_server, set_up_pair, [:shared("GET /term"), :shared("GET /benches")])
+}
+
+test "no sequence of requests breaks a rule" (seed: request_search.Seed) with scenarios {
+  request_search.run(with_server, seed, set_up_pair)
 }

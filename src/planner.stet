@@ -18,15 +18,17 @@ pub type Proposal = found(Timetable) | impossible | undecided
 type Need { task: Task, booked: Day? }
 
 pub type Planner {
-  days: Map<Date, Day>,  // in order
-  benches: List<Name>,   // with prerequisites first
+  days: Map<Date, Day>,             // in order
+  benches: List<Name>,              // with prerequisites first
+  prerequisites: List<List<Name>>,  // for each bench
   needs: Map<Name, List<Need>> = Map(),
 }
 
 pub fn Planner.new(course: Course, now: Now) -> Planner {
   benches =
     course.term.experiments_in_order() else panic("a term is checked for cycles as it's set")
-  var planner = Planner { days: Map(), benches }
+  prerequisites = benches.map(bench => course.term.nearest_prerequisites(bench))
+  var planner = Planner { days: Map(), benches, prerequisites }
   for day, date in course.term.afternoons.keys().sorted() { planner.days[date] = Day(day) }
 
   free = planner.benches.map(bench => planner.free_days(course, now, bench))
@@ -59,7 +61,7 @@ fn Planner.needs_of(self, course: Course, now: Now, pair: Pair, free: [Days]) ->
   var needs = List<Need>(), positions = Map<Name, Size>()
   for bench, name in @benches {
     if not pair.needs(name) { continue }
-    after = course.term.experiments[name].after.filter_map(earlier => positions.get(earlier))
+    after = @prerequisites[bench].filter_map(earlier => positions.get(earlier))
     var days = attended.intersection(free[bench]), booked: Day? = none
     if pair.bookings.get(name) is some(date) and course.stands(now, pair, name, date) {
       booked = @days[date]

@@ -114,19 +114,19 @@ fn Search.run(edit self) -> Outcome {
 // Gives a displaced task a day, which may displace others, and repeats. Returns true if that
 // settled them all.
 fn Search.bump(edit self, patience: Int) -> Bool {
-  var displaced = List<Size>()
+  var displaced = Deque<Size>()
   for task in 0..@options.size {
-    if @settled_day(task) is none { displaced.push(task) }
+    if @settled_day(task) is none { displaced.push_back(task) }
   }
 
   for _ in 0..4 * displaced.size + patience {
-    if displaced.is_empty() or @effort <= 0 { break }
-    task = displaced.swap_remove(@rng.below(displaced.size))
+    if @effort <= 0 { break }
+    task = displaced.pop_front() else break
     rivals = @rivals(task)
     day = @least_disruptive_day(task, rivals)
     for rival in rivals {
       if rival.days.includes(day) and @held[rival.task].take() is not none {
-        displaced.push(rival.task)
+        displaced.push_back(rival.task)
       }
     }
 
@@ -217,17 +217,18 @@ fn Search.rivals(edit self, task: Size) -> List<Rival> {
 }
 
 // A rival counts for more each time that it's bumped, so that two tasks don't take a day from each
-// other forever. A tie is broken by lot.
+// other forever. At first a tie goes to the earliest day, which leaves room for a long chain of
+// experiments to follow. Once that has been tried, it's broken by lot.
 fn Search.least_disruptive_day(edit self, task: Size, rivals: [Rival]) -> Day {
   var disruption = [0; max_afternoons]
   for rival in rivals {
-    @effort -= rival.days.size() / 4
+    @effort -= rival.days.size() / 2
     for day in rival.days.iter() { disruption[day] += 1 + @bumps[rival.task] }
   }
 
   var candidates = @options[task].iter().list()
   @effort -= candidates.size / 2
-  @rng.shuffle(edit candidates)
+  if @bumps[task] > 0 { @rng.shuffle(edit candidates) }
   candidates.min_by(day => disruption[day]) else panic("a displaced task has options")
 }
 

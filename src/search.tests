@@ -84,6 +84,15 @@ test "fills a rotation that has no slack at all" {
   expect solve_within(tasks, 1_000_000) is :found(days) and is_timetable(tasks, days)
 }
 
+test "fits many pairs through a long chain of experiments" {
+  var tasks = rotation(60, 32, 255)
+  for at, edit task in tasks {
+    if task.bench > 0 { task.after = [Size(at - 1)] }
+  }
+
+  expect solve_within(tasks, 2_000_000) is :found(days) and is_timetable(tasks, days)
+}
+
 test "moves only what's in the way" {
   var tasks = rotation(3, 2, 5)
   for edit task in tasks { task.held = Day(task.pair + task.bench) }

@@ -52,6 +52,12 @@ pub fn Term.experiments_in_order(self) -> List<Name>? {
   names
 }
 
+// An experiment's prerequisites, apart from any that another of them already has to follow.
+pub fn Term.nearest_prerequisites(self, experiment: Name) -> List<Name> {
+  listed = @experiments[experiment].after.keys()
+  listed.filter(name => not listed.any(other => @experiments[other].after.has(name)))
+}
+
 // The date at the laboratory, and whether that day's session has started.
 pub data Now { today: Date, has_started: Bool }
 

@@ -17,10 +17,16 @@ import ./timetable_routes
 
 fn add_routes(edit router: http.Router<Text>) {
   accounts.add_routes(edit router)
-  term_routes.add_routes(edit router)
-  pair_routes.add_routes(edit router)
-  timetable_routes.add_routes(edit router)
-  booking_routes.add_routes(edit router)
+
+  // These search for timetables, which planner.max_effort limits. The CPU limit is only a backstop,
+  // and leaves room for a slow machine.
+  router.with(http.Options { cpu: 20s }, group => {
+    term_routes.add_routes(edit group)
+    pair_routes.add_routes(edit group)
+    timetable_routes.add_routes(edit group)
+    booking_routes.add_routes(edit group)
+  })
+
   router.health("/healthz", () => true)
 }
 
@@ -32,9 +38,7 @@ fn main() {
   system.private_file_modes()  // so that this machine's other users can't read what it saves
   host = settings.host("HOST") else "127.0.0.1"
   port = settings.port("PORT") else 8080
-
-  // Nearly every route may search for a timetable, which planner.max_effort limits.
-  http_config = http.Config { max_body: 65_536, cpu: 2s, staff_role: instructor_role }
+  http_config = http.Config { max_body: 65_536, staff_role: instructor_role }
 
   // Check the settings first, since opening the data may upgrade it, and that can't be undone.
   http_config.validate(host)

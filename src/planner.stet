@@ -6,8 +6,8 @@ import ./search { Task }
 import ./term { Name, Now }
 import ./timetable { Timetable }
 
-// The search effort for one change, which is about a third of a second's worth. Other changes wait
-// for it, and the store stops one that takes about a second.
+// The search effort for one change, which is about a third of a second's worth. Other changes have
+// to wait for it.
 pub const max_effort = 15_000_000
 
 // A timetable from here hasn't been checked yet.

@@ -1,0 +1,129 @@
+// Runs the built server on the largest course that it allows, and on one that its search can't
+// decide. Prints how long the slower requests take.
+import exec
+import json
+import settings
+import time { Date }
+import web
+
+const password = "a long password"
+const pair_count = 100
+const experiment_count = 32
+const afternoon_count = 256
+
+// Starts the server, and waits until it says that it's ready.
+fn start() -> exec.Child {
+  program = settings.program("PROGRAM") else panic("PROGRAM isn't set")
+  options = exec.Start {
+    output: :pipe,
+    error: :inherit,
+    overrides: exec.any_environment(),
+    settings: [
+      exec.EnvVar { name: "INSTRUCTOR_NAME", value: "fresnel" },
+      exec.EnvVar { name: "INSTRUCTOR_PASSWORD", value: password },
+    ],
+  }
+
+  :started(server) = exec.start(program, options) else panic("the server didn't start")
+  if Exec.stream(server, :output)?.next() is none { panic("the server didn't start") }
+  server
+}
+
+fn call(client: web.Client, method: Str, path: Url, body: Str, status: Int = 200) -> json.Doc {
+  began = Clock.monotonic()
+  request = web.Request {
+    method,
+    body: if body == "" { :empty } else { :bytes("application/json", body) },
+  }
+
+  :response(response) = client.send(path, request) else panic("the server didn't answer")
+  if response.status != status { panic("{method} {Str(path)} got {response.status}") }
+
+  took = Clock.monotonic() - began
+  if took > 200ms { Console.print("{method} {Str(path)} took {took}") }
+  json.parse(response.body)
+}
+
+fn log_in(name: Str) -> web.Client {
+  url = settings.url("URL") else panic("URL isn't set")
+  var client = web.Client { site: web.site(url), timeout: 60s }
+  login = json.object().put("name", name).put("password", password).finish()
+  token = call(client, "POST", "/login", login).at("token").text()
+  client.auth = web.bearer_from_secret(copy token, url)
+  client
+}
+
+fn long_name(number: Int) -> Text { number.zero_pad(40) }
+
+fn afternoon(number: Int) -> Date {
+  time.date(Clock.now()).plus_days(2 + number) else panic("that's within a year")
+}
+
+fn term(afternoons: Int, prerequisite_count: fn(Int) -> Int) -> Text {
+  var experiments = json.object()
+  for number in 0..experiment_count {
+    after = List.filled_by(prerequisite_count(number), long_name)
+    experiments = experiments.object(long_name(number), json.object().put("after", after))
+  }
+
+  dates = List.filled_by(afternoons, afternoon)
+  json.object().put("afternoons", dates).object("experiments", experiments).finish()
+}
+
+fn check_stranded(reply: json.Doc, expected: Int) {
+  stranded = reply.at("stranded").entries().count()
+  if stranded != expected { panic("{stranded} pairs are stranded, and not {expected}") }
+}
+
+fn enrol_everyone(instructor: web.Client) {
+  dates = List.filled_by(afternoon_count, afternoon)
+  for number in 0..pair_count {
+    enrolment = json.object().put("weekdays", List<Text>()).put("extra", dates)
+    pair = json.object().put("name", long_name(number)).put("password", password)
+    check_stranded(
+      call(instructor, "POST", "/pairs", pair.object("enrolment", enrolment).finish(), 201),
+      0,
+    )
+  }
+}
+
+fn main() {
+  var server = start()
+  instructor = log_in("fresnel")
+
+  // Each experiment follows all of those before it.
+  _ = call(instructor, "PUT", "/term", term(afternoon_count, number => number))
+  enrol_everyone(instructor)
+
+  (name, bench) = (long_name(pair_count - 1), long_name(experiment_count - 1))
+  pair = log_in(name)
+  booking: Url = "/pairs/{name}/bookings/{bench}"
+  refusal = call(pair, "PUT", booking, json.object().put("date", afternoon(0)).finish(), 409)
+  safe_dates = refusal.at("alternatives").at("safe_dates").decode<List<Date>>()
+  if safe_dates != afternoon(experiment_count - 1).through(afternoon(afternoon_count - 1)) {
+    panic("only {safe_dates.size} dates were offered")
+  }
+
+  _ = call(pair, "PUT", booking, json.object().put("date", safe_dates[0]).finish())
+
+  // The last bench can now take just 60 pairs.
+  outage = `{"outages": [{"from": "` + "{afternoon(experiment_count - 1 + 60)}" + `"}]}`
+  check_stranded(call(instructor, "PUT", "/benches/{bench}", outage), pair_count - 60)
+
+  _ = exec.stop(server, :kill, 0s)
+  server = start()
+  check_stranded(call(instructor, "GET", "/timetable", ""), pair_count - 60)
+  record = call(pair, "GET", "/pairs/{name}", "")
+  if record.at("bookings").at(bench).at("date").decode<Date>() != safe_dates[0] {
+    panic("the booking is lost")
+  }
+
+  check_stranded(call(instructor, "PUT", "/benches/{bench}", `{"outages": []}`), 0)
+
+  // Now a pair needs every afternoon, and only 16 experiments can be done on the first. The search
+  // can't see that a 17th pair won't fit, so it spends all of its effort.
+  crowded = term(experiment_count, number => if number < 16 { 0 } else { 1 })
+  check_stranded(call(instructor, "PUT", "/term", crowded), pair_count - 16)
+
+  if exec.stop(server, :term, 10s) is not :exited(0) { panic("the server didn't stop cleanly") }
+}

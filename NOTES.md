@@ -8,6 +8,8 @@
   So it stays where it is, suspended, and the fallback timetable holds a make-up session.
 - **When is an experiment complete?** Only when the instructor signs it off. A booking that isn't
   signed off by midnight counts as missed, and the pair needs another afternoon until it is.
+- **May the instructor cancel a pair's booking?** Yes, since one booking can hold up the whole course.
+  They can't make or move one.
 
 ## Rules that must always hold
 1. Our choice is confirmed only when there's a timetable in which every unfinished pair finishes.
@@ -17,3 +19,21 @@
 5. We're never timetabled at a broken bench, on an afternoon that we don't attend, or in the past.
 6. If we can't finish, the instructor sees that we're stranded.
 7. An alternative that we're offered is confirmed if we choose it before anything else changes.
+
+## Other rules
+- An experiment takes one pair one whole afternoon. A pair books only experiments that it still needs.
+- Once an afternoon starts, it can't be booked or used as a fallback. A pair can't cancel that
+  session either, though it may move it to a safe date.
+- A fallback session isn't a booking, and any change may move it. A pair that lets too many afternoons
+  go by is stranded.
+- A booking is also suspended if its afternoon is dropped from the term, or its pair stops attending
+  then. It keeps its bench and its pair's afternoon, and stands again when the obstacle goes, even if
+  that strands a pair.
+- A stranded pair keeps its bookings, and has no fallback.
+- When not everyone fits, pairs whose plans still work come first, then those whose plans were
+  disturbed, and then those that had none. Ties go by name. That needn't strand the fewest pairs.
+- The instructor's change is saved even if it strands a pair. It gets 409 if it contradicts a pair's
+  record, as by dropping an experiment that's booked, or putting bookings or sign-offs out of order.
+- A pair's required set has to include each prerequisite that it hasn't done.
+- A sign-off needs no booking, and removes any that there is. Taking it back doesn't restore that.
+- Withdrawing a pair deletes its account, its bookings and its sign-offs.

@@ -1,7 +1,7 @@
 // What follows each of the instructor's changes to the course.
 import error
 import json { Json }
-import server/http { Request, Response, Staff }
+import server/http { Response }
 import server/saved_state { Tx }
 import ./course { Contradiction }
 import ./repair { Stranding, repair }

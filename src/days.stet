@@ -1,6 +1,5 @@
 // A set of the term's afternoons, which are numbered in order from 0. The search copies these at
 // every step, so unlike a BitSet this has a fixed size and never allocates.
-import arrays
 import ./term { max_afternoons }
 
 const word_count = max_afternoons / 64
@@ -31,16 +30,20 @@ pub fn Days.size(self) -> Int { @words.sum(word => word.count_ones()) }
 
 pub fn Days.is_empty(self) -> Bool { self == Days() }
 
-pub fn Days.union(self, other: Days) -> Days {
-  Days { words: arrays.filled_by(i => @words[i] | other.words[i]) }
-}
+pub fn Days.union(self, other: Days) -> Days { @combine(other, (ours, theirs) => ours | theirs) }
 
 pub fn Days.intersection(self, other: Days) -> Days {
-  Days { words: arrays.filled_by(i => @words[i] & other.words[i]) }
+  @combine(other, (ours, theirs) => ours & theirs)
 }
 
 pub fn Days.difference(self, other: Days) -> Days {
-  Days { words: arrays.filled_by(i => @words[i] & ~other.words[i]) }
+  @combine(other, (ours, theirs) => ours & ~theirs)
+}
+
+fn Days.combine(self, other: Days, merge: fn(u64, u64) -> u64) -> Days {
+  var combined = Days()
+  for at in 0..word_count { combined.words[at] = merge(@words[at], other.words[at]) }
+  combined
 }
 
 pub fn Days.earliest(self) -> Day? {

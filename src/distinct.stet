@@ -73,6 +73,7 @@ fn Matching.find(options: [Days]) -> Matching? {
 }
 
 // Gives the session a day, moving others to make room if it has to.
+// allow(may-not-terminate): it adds a day to `tried` before each deeper call.
 fn Matching.place(edit self, options: [Days], session: Size, edit tried: Days) -> Bool {
   if options[session].intersection(@free).earliest() is some(day) {
     @give(session, day)

@@ -1,3 +1,4 @@
+import zone
 import ./samples { march, morning_of, pair_on, two_pairs }
 
 test "an afternoon closes when it starts, by the laboratory's clock" {
@@ -14,6 +15,11 @@ test "a pair attends on its weekdays and extra dates, unless it's absent" {
   enrolment.extra = Set.of([march(2), march(3)])
   enrolment.absent = Set.of([march(3), march(8)])
   expect march(1).through(march(9)).filter(date => enrolment.attends(date)) == [1, 2, 7].map(march)
+}
+
+test "each weekday is the calendar's" {
+  weekday = each(Weekday.all)
+  expect zone.format("%A", march(weekday.number).start_of_day()).lower_ascii() == weekday.name
 }
 
 test "an outage includes both of its ends, and may have no end" {

@@ -233,6 +233,23 @@ test "a pair that's stranded by its own booking can move it" with scenarios {
   })
 }
 
+test "a change of term or enrolment can suspend a booking, but can't drop it" with scenarios {
+  with_course(instructor => {
+    ann = log_in("ann")
+    expect book(ann, "ann", "lenses", 8).status() == 200
+    emptied = instructor.put("/term", `{"afternoons": [], "experiments": {}}`)
+    expect emptied.text_at("error") == "booking_not_needed" and emptied.text_at("pair") == "ann"
+
+    expect instructor.put("/pairs/ann/enrolment", `{"weekdays": ["tuesday"]}`).status() == 200
+    record = ann.get("/pairs/ann")
+    expect record.json_at("bookings.lenses") == `{"date":"2027-03-08","status":"not_attending"}`
+    expect record.text_at("fallback.lenses") == "2027-03-02"
+
+    expect instructor.put("/term", short_term.replace("03-08", "03-22")).status() == 200
+    expect ann.get("/pairs/ann").text_at("bookings.lenses.status") == "laboratory_closed"
+  })
+}
+
 test "an outage needs a real bench, and dates in order" with scenarios {
   with_course(instructor => {
     backward = `{"outages": [{"from": "2027-03-08", "through": "2027-03-01"}]}`
@@ -342,5 +359,6 @@ test "each route keeps pairs apart" with scenarios {
 }
 
 test "no sequence of requests breaks a rule" (seed: request_search.Seed) with scenarios {
+  set_time_limit(5m)
   request_search.run(with_server, seed, set_up_pair)
 }

@@ -32,6 +32,7 @@
 - A stranded pair keeps its bookings, and has no fallback.
 - When not everyone fits, pairs whose plans still work come first, then those whose plans were
   disturbed, and then those that had none. Ties go by name. That needn't strand the fewest pairs.
+  Having less to do, as after a sign-off, doesn't disturb a plan.
 - The instructor's change is saved even if it strands a pair. It gets 409 if it contradicts a pair's
   record, as by dropping an experiment that's booked, or putting bookings or sign-offs out of order.
 - A pair's required set has to include each prerequisite that it hasn't done.

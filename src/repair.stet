@@ -1,7 +1,7 @@
 // Mends the fallback timetable after something that can't be refused, such as a broken bench or a
 // day that has gone by, and says who is left stranded.
 import json { Json }
-import ./course { Course }
+import ./course { Course, Pair, Sessions }
 import ./planner { Planner, max_effort }
 import ./promises
 import ./term { Name, Now }
@@ -45,7 +45,7 @@ fn by_priority(course: Course, now: Now, held: Timetable) -> List<List<Name>> {
   var undisturbed = List<Name>(), disturbed = List<Name>(), unplanned = List<Name>()
   for name, pair in course.pairs {
     match held.get(name) {
-      some(plan) if plan_works(course, now, pair, plan) => undisturbed.push(name)
+      some(plan) if still_works(course, now, pair, plan) => undisturbed.push(name)
       some(_) => disturbed.push(name)
       none => unplanned.push(name)
     }
@@ -55,6 +55,12 @@ fn by_priority(course: Course, now: Now, held: Timetable) -> List<List<Name>> {
   var turns: List<List<Name>> = [undisturbed]
   for name in disturbed + unplanned { turns.push([name]) }
   turns
+}
+
+// A held plan may have sessions that the pair no longer needs, as it does after a sign-off.
+fn still_works(course: Course, now: Now, pair: Pair, plan: Sessions) -> Bool {
+  needed = plan.filter((name, _) => course.term.experiments.has(name) and pair.needs(name))
+  plan_works(course, now, pair, needed)
 }
 
 // Adds each turn's pairs to the timetable if they fit with those before them. Also returns the

@@ -53,6 +53,21 @@ test "if only one pair can finish, it's the one whose plan wasn't disturbed" {
   expect repaired.reasons() == "{unlucky}: crowded_out"
 }
 
+test "a pair doesn't lose its place by having its session signed off" {
+  var course = two_pairs([1, 8, 15])
+  course.pairs["bo"].bookings["lenses"] = march(1)
+  held = repair(course, morning_of(1), Map()).timetable
+
+  // Only one pair can now do michelson, and Bo's has it in its plan.
+  course.pairs["ann"].sign_off("lenses")
+  course.outages["michelson"] = [broken_on(15)]
+  evening = Now { today: march(1), has_started: true }
+  expect repair(course, evening, held).reasons() == "ann: crowded_out"
+
+  course.pairs["bo"].sign_off("lenses")
+  expect repair(course, evening, held).reasons() == "ann: crowded_out"
+}
+
 test "a new pair doesn't push out one that has a plan" {
   repaired = repair_after(two_pairs([1, 8, 15]), course => course.pairs["al"] = pair_on([:monday]))
   expect repaired.reasons() == "al: crowded_out"

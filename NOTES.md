@@ -35,6 +35,8 @@
   Having less to do, as after a sign-off, doesn't disturb a plan.
 - The instructor's change is saved even if it strands a pair. It gets 409 if it contradicts a pair's
   record, as by dropping an experiment that's booked, or putting bookings or sign-offs out of order.
+- Upcoming bookings stay in order along a whole chain of prerequisites, even if they're suspended, or
+  the experiments between them aren't booked.
 - A pair's required set has to include each prerequisite that it hasn't done.
 - A sign-off needs no booking, and removes any that there is. Taking it back doesn't restore that.
 - Withdrawing a pair deletes its account, its bookings and its sign-offs.

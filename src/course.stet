@@ -1,6 +1,7 @@
 // The facts that a timetable has to fit: the term, the pairs with their bookings, and the outages.
 import json { Json }
 import time { Date }
+import ./promises
 import ./term { Dates, Name, Names, Now, Term }
 
 pub table Weekday | number: Int {
@@ -87,6 +88,9 @@ pub type Contradiction =
   | pair_busy
 
 pub fn Pair.contradiction(self, term: Term, now: Now) -> Contradiction? {
+  claim if result is none { promises.books_one_bench_a_day(self, now) }
+  claim if result is none { promises.books_in_order(term, now, self) }
+
   if @enrolment.required is some(required)
       and not required.all(name => term.experiments.has(name)) {
     return :unknown_experiment
@@ -96,21 +100,66 @@ pub fn Pair.contradiction(self, term: Term, now: Now) -> Contradiction? {
     return :booking_not_needed
   }
 
-  upcoming = @bookings.filter((_, date) => now.today <= date)
-  if Set.of(upcoming.values()).size < upcoming.size { return :pair_busy }
+  if @bookings.any((name, date) => now.today <= date and @has_other_booking(name, date)) {
+    return :pair_busy
+  }
 
   for name, experiment in term.experiments {
     for prerequisite in experiment.after {
       if @done.has(prerequisite) { continue }
       if @done.has(name) { return :prerequisite_not_done }
       if @needs(name) and not @needs(prerequisite) { return :prerequisite_not_required }
-      if upcoming.get(prerequisite) is some(first)
-          and upcoming.get(name) is some(second)
-          and second < first {
-        return :out_of_order
+    }
+  }
+
+  if @has_bookings_in_order(term, now) { none } else { :out_of_order }
+}
+
+fn Pair.has_other_booking(self, experiment: Name, date: Date) -> Bool {
+  @bookings.any((other, other_date) => other_date == date and other != experiment)
+}
+
+// An experiment that isn't booked still ties together those before and after it. So this carries
+// each upcoming booking's date forward, as the earliest that whatever follows it could have.
+fn Pair.has_bookings_in_order(self, term: Term, now: Now) -> Bool {
+  claim if result { promises.books_in_order(term, now, self) }
+
+  var earliest = @bookings.filter((_, date) => now.today <= date)
+  while not is_in_order(term, earliest) {
+    for name, experiment in term.experiments {
+      for prerequisite in experiment.after {
+        if not is_no_sooner(earliest, name, prerequisite) {
+          earliest[name] = earliest[prerequisite]
+        }
       }
     }
   }
 
-  none
+  prove every steps: Size, later: Name, earlier: Name {
+    if promises.follows(term, later, earlier, steps) { is_no_sooner(earliest, later, earlier) }
+  } by {
+    order_carries_through(term, earliest, steps)
+  }
+
+  @bookings.all((name, date) => date < now.today or earliest.get(name) == date)
+}
+
+fn is_in_order(term: Term, dates: Sessions) -> Bool {
+  term.experiments.all((name, experiment) => {
+    experiment.after.all(prerequisite => is_no_sooner(dates, name, prerequisite))
+  })
+}
+
+fn is_no_sooner(dates: Sessions, experiment: Name, prerequisite: Name) -> Bool {
+  first = dates.get(prerequisite) else return true
+  dates.get(experiment) is some(date) and first <= date
+}
+
+proof fn order_carries_through(term: Term, dates: Sessions, steps: Size) {
+  require is_in_order(term, dates)
+  claim every later: Name, earlier: Name {
+    if promises.follows(term, later, earlier, steps) { is_no_sooner(dates, later, earlier) }
+  }
+
+  if steps > 0 { order_carries_through(term, dates, steps - 1) }
 }

@@ -1,5 +1,6 @@
 import zone
 import ./samples { march, morning_of, pair_on, two_pairs }
+import ./term { Experiment }
 
 test "an afternoon closes when it starts, by the laboratory's clock" {
   var term = two_pairs([1]).term
@@ -47,6 +48,18 @@ test "a pair's upcoming bookings are on different days, and in order" {
 
   // It was missed.
   expect contradiction_after(pair => pair.bookings["michelson"] = march(1)) is none
+}
+
+test "bookings are in order even if the experiment between them isn't booked" {
+  var term = two_pairs([1, 8, 15, 22]).term, pair = pair_on([:monday])
+  term.experiments["holography"] = Experiment { after: Set.of([Name("michelson")]) }
+  pair.bookings["lenses"] = march(15)
+  pair.bookings["holography"] = march(22)
+  expect pair.contradiction(term, morning_of(8)) is none
+
+  pair.bookings["holography"] = march(8)
+  expect pair.contradiction(term, morning_of(8)) == :out_of_order
+  expect pair.contradiction(term, morning_of(9)) is none
 }
 
 fn contradiction_if_requiring(names: [Name]) -> Contradiction? {

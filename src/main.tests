@@ -250,6 +250,28 @@ test "a change of term or enrolment can suspend a booking, but can't drop it" wi
   })
 }
 
+test "a suspended booking stays after its prerequisite's prerequisite" with scenarios {
+  with_course(instructor => {
+    ann = log_in("ann")
+    expect instructor.delete("/pairs/bo").status() == 200
+    longer = `
+      {
+        "afternoons": ["2027-03-01", "2027-03-08", "2027-03-15", "2027-03-22", "2027-03-29",
+          "2027-04-05"],
+        "experiments": {"a": {}, "b": {"after": ["a"]}, "c": {"after": ["b"]}}
+      }
+      `
+    expect instructor.put("/term", longer).status() == 200
+    expect book(ann, "ann", "c", 15).status() == 200
+
+    // The pair could finish from the 22nd, but would be due at c first if that bench were mended.
+    outage = `{"outages": [{"from": "2027-03-15", "through": "2027-03-15"}]}`
+    expect instructor.put("/benches/c", outage).json_at("stranded") == `{}`
+    refused = book(ann, "ann", "a", 22)
+    expect refused.status() == 409 and refused.text_at("error") == "out_of_order"
+  })
+}
+
 test "an outage needs a real bench, and dates in order" with scenarios {
   with_course(instructor => {
     backward = `{"outages": [{"from": "2027-03-08", "through": "2027-03-01"}]}`

@@ -1,8 +1,8 @@
-// What the service promises of a timetable, for claims to name. These are written from the stored
-// facts alone, and call none of the code that they judge.
+// What the service promises of a timetable and of the bookings, for claims to name. These are
+// written from the stored facts alone, and call none of the code that they judge.
 import time { Date }
 import ./course { Course, Pair }
-import ./term { Name, Now }
+import ./term { Name, Now, Term }
 import ./timetable { Timetable }
 
 spec fn is_outstanding(pair: Pair, experiment: Name) -> Bool {
@@ -97,4 +97,32 @@ pub spec fn is_sound(course: Course, now: Now, timetable: Timetable) -> Bool {
     and shares_no_bench(course, timetable)
     and has_one_bench_at_a_time(timetable)
     and can_be_attended(course, now, timetable)
+}
+
+// The rest are about bookings, whether or not they're suspended, or their pair is stranded.
+
+pub spec fn books_one_bench_a_day(pair: Pair, now: Now) -> Bool {
+  every bench, date in pair.bookings {
+    every other, other_date in pair.bookings {
+      other == bench or other_date != date or date < now.today
+    }
+  }
+}
+
+// Whether a chain of at most this many prerequisites leads back from one experiment to the other.
+pub spec fn follows(term: Term, later: Name, earlier: Name, steps: Int) -> Bool {
+  steps > 0 and term.experiments.get(later) is some(experiment) and any before in experiment.after {
+    before == earlier or follows(term, before, earlier, steps - 1)
+  }
+}
+
+// No upcoming booking comes before that of a prerequisite, or of a prerequisite's prerequisite.
+pub spec fn books_in_order(term: Term, now: Now, pair: Pair) -> Bool {
+  every later, date in pair.bookings {
+    every earlier, first in pair.bookings {
+      every steps: Size {
+        if now.today <= date and follows(term, later, earlier, steps) { first <= date }
+      }
+    }
+  }
 }

@@ -13,7 +13,8 @@
 
 ## Rules that must always hold
 1. Our choice is confirmed only when there's a timetable in which every unfinished pair finishes.
-2. A session that we chose is never moved, except by us.
+2. A session that we chose is never moved, except by us. It goes only when it's cancelled or signed
+   off, or we're withdrawn.
 3. We're never timetabled for an experiment before its prerequisite.
 4. We never find another pair at our bench, and are never due at two benches at once.
 5. We're never timetabled at a broken bench, on an afternoon that we don't attend, or in the past.

@@ -45,19 +45,35 @@ pub State is saved_state.Stored {
     State { term, pairs, outages, plans: _ } = after
     is_instructor = tx.role >= instructor_role
 
-    only_bookings = term == before.term
-      and outages.all_changes(before.outages, (_, was, listed) => was == listed)
+    only_pairs =
+      term == before.term and outages.all_changes(before.outages, (_, was, listed) => was == listed)
+    only_bookings = only_pairs
       and pairs.all_changes(
         before.pairs,
         (_, was, pair) => without_bookings(was) == without_bookings(pair),
       )
-    tx.guard_rule("only the instructor changes the course", is_instructor or only_bookings)
+    kept_course =
+      tx.keeps_rule("only the instructor changes the course", is_instructor or only_bookings)
+    proved require kept_course
 
     are_own_bookings = pairs.all_changes(before.pairs, (_, was, pair) => {
       was?.account == tx.user_id or (is_instructor and not has_new_choice(was, pair))
     })
 
-    tx.guard_rule("only a pair makes or moves its bookings", are_own_bookings)
+    kept_choosers = tx.keeps_rule("only a pair makes or moves its bookings", are_own_bookings)
+    proved require kept_choosers
+
+    // A change that's about anything else, such as an outage or another booking, can't drop one.
+    drops_none = pairs.all_changes(before.pairs, (name, was, pair) => {
+      record = was else return true
+      is_alone = only_pairs and pairs.all_changes(before.pairs, (other, _, _) => other == name)
+      record.bookings.all((experiment, date) => {
+        pair?.bookings.get(experiment) == date or (is_alone and releases(experiment, record, pair))
+      })
+    })
+
+    kept_bookings = tx.keeps_rule("a booking goes only when it's released", drops_none)
+    proved require kept_bookings
 
     has_no_choice = pairs.all_changes(before.pairs, (_, was, pair) => not has_new_choice(was, pair))
     is_backed = has_no_choice or after.holds_full_timetable(tx.now)
@@ -69,6 +85,16 @@ fn without_bookings(row: Pair?) -> Pair? { row.map(pair => Pair { ..pair, bookin
 
 fn has_new_choice(before: Pair?, after: Pair?) -> Bool {
   after is some(pair) and pair.bookings.any((name, date) => before?.bookings.get(name) != date)
+}
+
+// Whether the pair was withdrawn, or all that happened to it is that this experiment was moved,
+// cancelled or signed off.
+fn releases(experiment: Name, before: Pair, after: Pair?) -> Bool {
+  pair = after else return true
+  pair.enrolment == before.enrolment
+    and before.done.all(name => pair.done.has(name))
+    and pair.done.all(name => name == experiment or before.done.has(name))
+    and before.bookings.all((name, date) => name == experiment or pair.bookings.get(name) == date)
 }
 
 fn State.holds_full_timetable(self, moment: Moment) -> Bool {

@@ -1,4 +1,5 @@
 // These break each rule in `State.rules` on purpose, which the routes never do.
+import ./course { Outage }
 import ./repair { repair }
 import ./samples { march, morning_of, two_pairs }
 
@@ -25,15 +26,17 @@ fn cancel_bookings(edit state: State, name: Name) {
   expect state.pairs.update(name, pair => pair.bookings.clear())
 }
 
+fn sign_off(edit state: State, name: Name, experiment: Name) {
+  expect state.pairs.update(name, pair => pair.sign_off(experiment))
+}
+
 test "only the instructor changes the course" {
   rule = "only the instructor changes the course"
   expect broken_rule("instructor", state => state.pairs.remove("bo")) is none
   expect broken_rule("ann", state => state.pairs.remove("bo")) == rule
   expect broken_rule("ann", state => state.term.time_zone = "Asia/Tokyo") == rule
   expect broken_rule("ann", state => state.outages.put("lenses", [])) == rule
-  expect broken_rule("ann", state => {
-    _ = state.pairs.update("ann", pair => pair.sign_off("lenses"))
-  }) == rule
+  expect broken_rule("ann", state => sign_off(edit state, "ann", "lenses")) == rule
 }
 
 test "only a pair makes or moves its bookings, though the instructor may cancel one" {
@@ -42,6 +45,34 @@ test "only a pair makes or moves its bookings, though the instructor may cancel 
   expect broken_rule(each("bo", "instructor"), state => book_lenses(edit state, "ann", 8)) == rule
   expect broken_rule("instructor", state => cancel_bookings(edit state, "ann")) is none
   expect broken_rule("bo", state => cancel_bookings(edit state, "ann")) == rule
+}
+
+test "a booking goes when it's cancelled or signed off, or its pair is withdrawn" {
+  expect broken_rule(each("ann", "instructor"), state => cancel_bookings(edit state, "ann")) is none
+  expect broken_rule("instructor", state => sign_off(edit state, "ann", "lenses")) is none
+  expect broken_rule("instructor", state => state.pairs.remove("ann")) is none
+}
+
+// The instructor's changes that have nothing to do with Ann's booking of lenses.
+type Unrelated = term | outage | enrolment | sign_off | other_pair
+
+fn make_change(edit state: State, change: Unrelated) {
+  match change {
+    :term => state.term.afternoons.swap_remove(march(1))
+    :outage => state.outages.put("lenses", [Outage { from: march(1) }])
+    :enrolment => expect state.pairs.update("ann", pair => pair.enrolment.weekdays.clear())
+    :sign_off => sign_off(edit state, "ann", "michelson")
+    :other_pair => state.pairs.remove("bo")
+  }
+}
+
+test "no other change drops a booking" {
+  change = each(Unrelated.all)
+  expect broken_rule("instructor", state => make_change(edit state, change)) is none
+  expect broken_rule("instructor", state => {
+    make_change(edit state, change)
+    cancel_bookings(edit state, "ann")
+  }) == "a booking goes only when it's released"
 }
 
 test "a choice is saved with a full timetable" {

@@ -15,8 +15,10 @@
 1. Our choice is confirmed only when there's a timetable in which every unfinished pair finishes.
 2. A session that we chose is never moved, except by us. It goes only when it's cancelled or signed
    off, or we're withdrawn.
-3. We're never timetabled for an experiment before its prerequisite.
-4. We never find another pair at our bench, and are never due at two benches at once.
+3. We're never timetabled for an experiment before its prerequisite, and our upcoming bookings are in
+   order.
+4. We never find another pair at our bench, and are never due at two benches at once. Like rule 3,
+   that holds of a booking even while it's suspended, or we're stranded.
 5. We're never timetabled at a broken bench, on an afternoon that we don't attend, or in the past.
 6. If we can't finish, the instructor sees that we're stranded.
 7. An alternative that we're offered is confirmed if we choose it before anything else changes.

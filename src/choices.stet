@@ -34,6 +34,7 @@ pub fn choose(
   }
 
   claim if succeeds { only_adds(choice, course, result.course) }
+  claim if succeeds { fits_the_other_bookings(choice, result.course, now) }
   claim if succeeds {
     result.timetable.get(choice.pair)?.get(choice.experiment) == choice.date
   }
@@ -60,6 +61,7 @@ pub fn choose(
 fn with_booking(course: Course, now: Now, choice: Choice) -> Course {
   require course.pairs.has(choice.pair)
   claim if succeeds { only_adds(choice, course, result) }
+  claim if succeeds { fits_the_other_bookings(choice, result, now) }
   claim if succeeds {
     now.today <= choice.date
       and promises.can_take_place(result, result.pairs[choice.pair], choice.experiment, choice.date)
@@ -95,6 +97,15 @@ spec fn only_adds(choice: Choice, before: Course, after: Course) -> Bool {
     and pair.bookings.get(choice.experiment) == choice.date
     and every other: Name {
       other == choice.experiment or pair.bookings.get(other) == was.bookings.get(other)
+    }
+}
+
+spec fn fits_the_other_bookings(choice: Choice, course: Course, now: Now) -> Bool {
+  course.pairs.get(choice.pair) is some(pair)
+    and promises.books_one_bench_a_day(pair)
+    and promises.books_in_order(course.term, now, pair)
+    and every name, rival in course.pairs {
+      name == choice.pair or rival.bookings.get(choice.experiment) != choice.date
     }
 }
 

@@ -88,7 +88,7 @@ pub type Contradiction =
   | pair_busy
 
 pub fn Pair.contradiction(self, term: Term, now: Now) -> Contradiction? {
-  claim if result is none { promises.books_one_bench_a_day(self, now) }
+  claim if result is none { promises.books_one_bench_a_day(self) }
   claim if result is none { promises.books_in_order(term, now, self) }
 
   if @enrolment.required is some(required)
@@ -100,9 +100,7 @@ pub fn Pair.contradiction(self, term: Term, now: Now) -> Contradiction? {
     return :booking_not_needed
   }
 
-  if @bookings.any((name, date) => now.today <= date and @has_other_booking(name, date)) {
-    return :pair_busy
-  }
+  if @bookings.any((name, date) => @has_other_booking(name, date)) { return :pair_busy }
 
   for name, experiment in term.experiments {
     for prerequisite in experiment.after {

@@ -10,6 +10,7 @@ import server/members
 import server/saved_state
 import ./accounts
 import ./booking_routes
+import ./changes
 import ./pair_routes
 import ./state { database, instructor_role }
 import ./term_routes
@@ -21,8 +22,11 @@ fn add_routes(edit router: http.Router<Text>) {
   // These search for timetables, which planner.max_effort limits. The CPU limit is only a backstop,
   // and leaves room for a slow machine.
   router.with(http.Options { cpu: 20s }, group => {
-    term_routes.add_routes(edit group)
-    pair_routes.add_routes(edit group)
+    group.with_errors(changes.name_the_pair, settling => {
+      term_routes.add_routes(edit settling)
+      pair_routes.add_routes(edit settling)
+    })
+
     timetable_routes.add_routes(edit group)
     booking_routes.add_routes(edit group)
   })

@@ -108,6 +108,9 @@ test "a change that contradicts a pair's record isn't saved" with scenarios {
     before = instructor.get("/timetable").body
     reply = instructor.put("/pairs/bo/enrolment", `{"weekdays": [], "required": ["michelson"]}`)
     expect reply.status() == 409 and reply.text_at("error") == "prerequisite_not_required"
+    expect reply.text_at("message")
+      == "A required experiment's prerequisite has to be required too."
+    expect reply.text_at("pair") == "bo"
     expect instructor.get("/timetable").body == before
   })
 }

@@ -101,11 +101,13 @@ pub spec fn is_sound(course: Course, now: Now, timetable: Timetable) -> Bool {
 
 // The rest are about bookings, whether or not they're suspended, or their pair is stranded.
 
-pub spec fn books_one_bench_a_day(pair: Pair, now: Now) -> Bool {
+pub spec fn share_no_booking(pair: Pair, rival: Pair) -> Bool {
+  every bench, date in pair.bookings { rival.bookings.get(bench) != date }
+}
+
+pub spec fn books_one_bench_a_day(pair: Pair) -> Bool {
   every bench, date in pair.bookings {
-    every other, other_date in pair.bookings {
-      other == bench or other_date != date or date < now.today
-    }
+    every other, other_date in pair.bookings { other == bench or other_date != date }
   }
 }
 

@@ -2,7 +2,8 @@
 import server/saved_state { Tx }
 import server/store
 import ./course { Course, Outages, Pair, Sessions }
-import ./term { Name, Term }
+import ./promises
+import ./term { Name, Now, Term }
 import ./timetable { Timetable, passes_check }
 
 pub const instructor_role = 1
@@ -22,6 +23,9 @@ pub State is store.Tables
 pub const database = saved_state.Database<State>.new()
 
 pub fn State.course(self) -> Course {
+  claim identical(result.term, @term)
+  claim every name: Name { identical(result.pairs.get(name), @pairs.row(name)) }
+
   Course { term: @term, pairs: @pairs.all().to_map(), outages: @outages.all().to_map() }
 }
 
@@ -78,7 +82,43 @@ pub State is saved_state.Stored {
     has_no_choice = pairs.all_changes(before.pairs, (_, was, pair) => not has_new_choice(was, pair))
     is_backed = has_no_choice or after.holds_full_timetable(tx.now)
     tx.guard_rule("a choice is saved with a full timetable", is_backed)
+
+    // These are proved, and never run. Only tests skip them, to break the rules above on purpose.
+    if not tx.skips_proof {
+      proved require if before.has_no_clash() { after.has_no_clash() }
+      (then, now) = (before.term.local_time(tx.now), term.local_time(tx.now))
+      proved require if before.is_in_order(then) { after.is_in_order(now) }
+    }
   }
+}
+
+// No two pairs have booked one session, and no pair has booked two on one afternoon.
+spec fn State.has_no_clash(self) -> Bool {
+  every name: Name {
+    if @pairs.row(name) is some(pair) {
+      promises.books_one_bench_a_day(pair) and every other: Name {
+        if other != name and @pairs.row(other) is some(rival) {
+          promises.share_no_booking(pair, rival)
+        }
+      }
+    }
+  }
+}
+
+// Each pair's upcoming bookings are in order.
+pub spec fn State.is_in_order(self, now: Now) -> Bool {
+  every name: Name {
+    if @pairs.row(name) is some(pair) { promises.books_in_order(@term, now, pair) }
+  }
+}
+
+pub proof fn new_state_is_valid(now: Now) {
+  claim State {}.has_no_clash() and State {}.is_in_order(now)
+}
+
+pub proof fn time_keeps_bookings_in_order(state: State, now: Now, later: Now) {
+  require state.is_in_order(now), now.today <= later.today
+  claim state.is_in_order(later)
 }
 
 fn without_bookings(row: Pair?) -> Pair? { row.map(pair => Pair { ..pair, bookings: Map() }) }

@@ -4,8 +4,8 @@
 // quickly. `descend` backtracks, and so can also show that there's none. Both start from the tasks
 // that have lost their day, so a small disturbance takes a small repair.
 //
-// The problem is NP-hard, so the caller limits the effort. The same tasks always lead to the same
-// steps, so more effort never changes an answer.
+// The problem is NP-hard, so the caller limits the effort. The search goes a step at a time, and no
+// step knows the limit, so more effort never changes an answer.
 import random
 import ./days { Day, Days }
 import ./distinct
@@ -25,10 +25,10 @@ pub type Outcome = found(List<Day>) | impossible | undecided
 // Takes what it spends from `effort`, whose unit is about the work of looking at one task. It's
 // quickest if each task is listed after those that it follows.
 pub fn solve(tasks: [Task], edit effort: Int) -> Outcome {
-  var search = Search(tasks, effort)
-  outcome = search.run()
-  effort = search.effort
-  outcome
+  var search = Search(tasks)
+  while search.outcome is :undecided and search.work < effort { search.step() }
+  effort -= search.work
+  search.outcome
 }
 
 // The tasks of one pair or one bench, which need different days. `order` has each task that must
@@ -44,19 +44,31 @@ fn Group.work(self) -> Int { 4 + @tasks.size + @order.size }
 
 type Decision { task: Size, day: Day, trail_size: Size }
 
+// In each round the search bumps until it has no `bumps_left`, and then descends until it has met
+// `patience` dead ends.
+type Round {
+  patience: Int = 0,
+  displaced: Deque<Size> = Deque(),
+  bumps_left: Int = 0,
+  decisions: List<Decision> = [],
+  dead_ends: Int = 0,
+}
+
 type Search {
   groups: List<Group>,
   groups_of: List<[Size; 2]>,
   options: List<Days>,
-  held: List<Day?>,  // No two of these conflict.
-  bumps: List<Int>,  // how often `bump` has moved each task
-  effort: Int,
+  held: List<Day?>,                // No two of these conflict.
+  bumps: List<Int>,                // how often `bump` has moved each task
   trail: List<(Size, Days)> = [],  // each task's earlier options, for going back
   queue: Deque<Size> = Deque(),    // the groups whose options have changed
   rng: random.Rng = random.new(1),
+  round: Round = Round {},
+  work: Int = 0,
+  outcome: Outcome = :undecided,
 }
 
-fn Search.new(tasks: [Task], effort: Int) -> Search {
+fn Search.new(tasks: [Task]) -> Search {
   var groups = List<Group>(), groups_of = List<[Size; 2]>()
   for at, task in tasks {
     (pair, bench) = (Size(2 * task.pair), Size(2 * task.bench + 1))
@@ -73,10 +85,11 @@ fn Search.new(tasks: [Task], effort: Int) -> Search {
     options: tasks.map(task => task.days),
     held: tasks.map(task => task.held),
     bumps: List.filled(tasks.size, 0),
-    effort,
   }
 
   search.drop_conflicting_holds()
+  for group in 0..search.groups.size { search.enqueue(group) }
+  if search.propagate() { search.start_round(first_patience) } else { search.outcome = :impossible }
   search
 }
 
@@ -96,68 +109,67 @@ fn Search.drop_conflicting_holds(edit self) {
   }
 }
 
-// An early mistake can take very long to back out of, so this keeps starting again, with more
+// An early mistake can take very long to back out of, so the search keeps starting again, with more
 // patience each time. The ratios were tuned on crowded terms of 6 to 100 pairs.
-fn Search.run(edit self) -> Outcome {
-  for group in 0..@groups.size { @enqueue(group) }
-  if not @propagate() { return :impossible }
+const first_patience = 8
 
-  var patience = 8
-  loop {
-    if @bump(patience * 50) { return :found(@timetable()) }
-    outcome = @descend(patience)
-    if outcome is not :undecided or @effort <= 0 { return outcome }
-    patience += patience / 8
-  }
-}
-
-// Gives a displaced task a day, which may displace others, and repeats. Returns true if that
-// settled them all.
-fn Search.bump(edit self, patience: Int) -> Bool {
+fn Search.start_round(edit self, patience: Int) {
   var displaced = Deque<Size>()
   for task in 0..@options.size {
     if @settled_day(task) is none { displaced.push_back(task) }
   }
 
-  for _ in 0..4 * displaced.size + patience {
-    if @effort <= 0 { break }
-    task = displaced.pop_front() else break
-    rivals = @rivals(task)
-    day = @least_disruptive_day(task, rivals)
-    for rival in rivals {
-      if rival.days.includes(day) and @held[rival.task].take() is not none {
-        displaced.push_back(rival.task)
-      }
-    }
-
-    @held[task] = day
-    @bumps[task] += 1
-  }
-
-  displaced.is_empty()
+  if displaced.is_empty() { @outcome = :found(@timetable()) }
+  @round = Round { patience, bumps_left: 4 * displaced.size + 50 * patience, displaced }
 }
 
-// Searches until it has an answer, or has met `patience` dead ends.
-fn Search.descend(edit self, patience: Int) -> Outcome {
-  var decisions = List<Decision>(), dead_ends = 0
-  loop {
-    task = @hardest_displaced_task() else return :found(@timetable())
-    if dead_ends >= patience or @effort <= 0 { break }
+fn Search.step(edit self) {
+  if @round.bumps_left > 0 { @bump() } else { @descend() }
+}
 
-    rivals = @rivals(task)
-    day = @least_disruptive_day(task, rivals)
-    decisions.push(Decision { task, day, trail_size: @trail.size })
-    @restrict(task, Days.of([day]))
-    while not @propagate() {
-      dead_ends += 1
-      mistake = decisions.pop() else return :impossible
-      @go_back(mistake)
-      @restrict(mistake.task, @options[mistake.task].difference(Days.of([mistake.day])))
+// Gives a displaced task a day, which may displace others.
+fn Search.bump(edit self) {
+  task = @round.displaced.pop_front() else panic("the search ends when no task is displaced")
+  rivals = @rivals(task)
+  day = @least_disruptive_day(task, rivals)
+  for rival in rivals {
+    if rival.days.includes(day) and @held[rival.task].take() is not none {
+      @round.displaced.push_back(rival.task)
     }
   }
 
-  if decisions.first() is some(first) { @go_back(first) }
-  :undecided
+  @held[task] = day
+  @bumps[task] += 1
+  @round.bumps_left -= 1
+  if @round.displaced.is_empty() { @outcome = :found(@timetable()) }
+}
+
+// Decides one task's day, and backs out of any dead end that this leads to.
+fn Search.descend(edit self) {
+  task = @hardest_displaced_task() else {
+    @outcome = :found(@timetable())
+    return
+  }
+
+  if @round.dead_ends >= @round.patience {
+    if @round.decisions.first() is some(first) { @go_back(first) }
+    return @start_round(@round.patience + @round.patience / 8)
+  }
+
+  rivals = @rivals(task)
+  day = @least_disruptive_day(task, rivals)
+  @round.decisions.push(Decision { task, day, trail_size: @trail.size })
+  @restrict(task, Days.of([day]))
+  while not @propagate() {
+    @round.dead_ends += 1
+    mistake = @round.decisions.pop() else {
+      @outcome = :impossible
+      return
+    }
+
+    @go_back(mistake)
+    @restrict(mistake.task, @options[mistake.task].difference(Days.of([mistake.day])))
+  }
 }
 
 // A task's held day if that's still an option, or else its only option. After `propagate`, no two
@@ -174,7 +186,7 @@ fn Search.timetable(self) -> List<Day> {
 
 // Prefers a task with few options, in the groups where the search has got stuck before.
 fn Search.hardest_displaced_task(edit self) -> Size? {
-  @effort -= @options.size / 4
+  @work += @options.size / 4
   var hardest: Size? = none, least_freedom = F64.infinity()
   for task, options in @options {
     if @settled_day(task) is not none { continue }
@@ -195,7 +207,7 @@ type Rival { task: Size, days: Days }
 fn Search.rivals(edit self, task: Size) -> List<Rival> {
   var rivals = List<Rival>()
   for group in @groups_of[task] {
-    @effort -= @groups[group].work() / 2
+    @work += @groups[group].work() / 2
     for other in @groups[group].tasks {
       if @settled_day(other) is some(day) {
         rivals.push(Rival { task: other, days: Days.of([day]) })
@@ -222,12 +234,12 @@ fn Search.rivals(edit self, task: Size) -> List<Rival> {
 fn Search.least_disruptive_day(edit self, task: Size, rivals: [Rival]) -> Day {
   var disruption = [0; max_afternoons]
   for rival in rivals {
-    @effort -= rival.days.size() / 2
+    @work += rival.days.size() / 2
     for day in rival.days.iter() { disruption[day] += 1 + @bumps[rival.task] }
   }
 
   var candidates = @options[task].iter().list()
-  @effort -= candidates.size / 2
+  @work += candidates.size / 2
   if @bumps[task] > 0 { @rng.shuffle(edit candidates) }
   candidates.min_by(day => disruption[day]) else panic("a displaced task has options")
 }
@@ -248,7 +260,7 @@ fn Search.propagate(edit self) -> Bool {
 
 fn Search.narrow(edit self, group: Size) -> Bool {
   size = @groups[group].tasks.size
-  @effort -= @groups[group].work() + size * size / 64
+  @work += @groups[group].work() + size * size / 64
 
   for at in 0..@groups[group].order.size {
     (earlier, later) = @groups[group].order[at]

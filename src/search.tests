@@ -106,4 +106,58 @@ test "says so when it runs out of effort" {
   expect solve_within(rotation(8, 8, 8), 500) == :undecided
 }
 
+// Each pair needs every day, so the pairs also compete for the benches that can come first or last.
+// No one pair or bench shows that, and so the search has to backtrack.
+fn crowded_tasks(edit rng: random.Rng) -> List<Task> {
+  var tasks = rotation(4, 5, 5)
+
+  // How far back each bench's prerequisite is, or 0 if it has none.
+  gaps = List.filled_by(5, bench => if bench > 0 and rng.chance(0.35) {
+    rng.between(1, bench)
+  } else {
+    0
+  })
+
+  for at, edit task in tasks {
+    if rng.chance(0.25) { task.days.remove(Day(rng.below(5))) }
+    if gaps[task.bench] > 0 { task.after = [Size(at - gaps[task.bench])] }
+  }
+
+  tasks
+}
+
+test "more effort never changes an answer" {
+  var rng = random.new(4), long_searches = 0
+  for _ in 0..200 {
+    tasks = crowded_tasks(edit rng)
+    var effort = 1
+    while solve_within(tasks, effort) is :undecided { effort += 1 + effort / 2 }
+    expect solve_within(tasks, effort) == solve_within(tasks, 10_000_000)
+    if effort > 5000 { long_searches += 1 }
+  }
+
+  expect long_searches > 20
+}
+
+// Bumping finds nearly every small timetable, which would hide a mistake in backtracking.
+test "backtracking alone agrees with brute force on crowded terms" {
+  var rng = random.new(5), found = 0, impossible = 0
+  for _ in 0..600 {
+    tasks = crowded_tasks(edit rng)
+    var search = Search(tasks), days = List<Day>()
+    while search.outcome is :undecided { search.descend() }
+
+    had_dead_ends = search.groups.any(group => group.dead_ends > 1)
+    if search.outcome is :found(timetable) {
+      expect is_timetable(tasks, timetable)
+      if had_dead_ends { found += 1 }
+    } else {
+      expect not exists_by_brute_force(tasks, edit days)
+      if had_dead_ends { impossible += 1 }
+    }
+  }
+
+  expect found > 10 and impossible > 10  // Both answers were reached by going back.
+}
+
 expect solve_within([], 0) == :found([])

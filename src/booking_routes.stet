@@ -6,7 +6,7 @@ import server/http { Request, Response, SignedIn }
 import server/verbs { Verbs }
 import ./access
 import ./changes
-import ./choices { Choice, Refusal }
+import ./choices { Choice, Confirmation, Refusal }
 import ./course { Obstacle }
 import ./repair { repair }
 import ./state { State, database }
@@ -27,13 +27,20 @@ fn show_options(caller: SignedIn<Text>, request: Request, pair: Name, experiment
   database.read(request, state => {
     _ = access.visible_pair(state, pair, caller.id, caller.role)
     _ = error.found(state.term.experiments.get(experiment))
-    (course, now) = (state.course(), state.term.local_time(moment))
-    held = state.held()
-    Options {
-      safe_dates: choices.safe_dates(course, now, held, pair, experiment),
-      already_stranded: repair(course, now, held).stranded.size,
-    }
+    options(state, state.term.local_time(moment), pair, experiment)
   })
+}
+
+fn options(state: State, now: Now, pair: Name, experiment: Name) -> Options {
+  claim every date in result.safe_dates {
+    decide(state, now, Choice { pair, experiment, date }) never fails
+  }
+
+  (course, held) = (state.course(), state.held())
+  Options {
+    safe_dates: choices.safe_dates(course, now, held, pair, experiment),
+    already_stranded: repair(course, now, held).stranded.size,
+  }
 }
 
 data Wanted is Json { date: Date }
@@ -63,11 +70,12 @@ fn book(
   }
 }
 
-fn confirm(edit state: State, now: Now, choice: Choice) {
-  confirmation = choices.choose(state.course(), now, state.held(), choice) catch refusal {
-    fail error_for(refusal)
-  }
+fn decide(state: State, now: Now, choice: Choice) -> Confirmation {
+  choices.choose(state.course(), now, state.held(), choice)
+}
 
+fn confirm(edit state: State, now: Now, choice: Choice) {
+  confirmation = decide(state, now, choice) catch refusal { fail error_for(refusal) }
   state.pairs.put(choice.pair, confirmation.course.pairs[choice.pair])
   state.hold(confirmation.timetable)
 }

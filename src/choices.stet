@@ -119,6 +119,9 @@ pub fn safe_dates(
   experiment: Name,
 ) -> List<Date> {
   require course.pairs.has(pair)
+  claim every date in result {
+    choose(course, now, held, Choice { pair, experiment, date }) never fails
+  }
 
   dates = course.term.afternoons.keys().sorted().filter(date => {
     now.is_before(date) and course.obstacle(course.pairs[pair], experiment, date) is none

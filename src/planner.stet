@@ -78,6 +78,17 @@ fn Planner.needs_of(self, course: Course, now: Now, pair: Pair, free: [Days]) ->
 // Looks for a timetable for these pairs that's close to the held one. It keeps clear of every
 // pair's bookings.
 pub fn Planner.propose(self, pairs: [Name], held: Timetable, edit effort: Int) -> Proposal {
+  claim (result is :found(_)) == search.finds_within(@tasks_for(pairs, held), old effort)
+
+  tasks = @tasks_for(pairs, held)
+  match search.solve(tasks, edit effort) {
+    :found(days) => :found(@timetable_of(pairs, tasks, days))
+    :impossible => :impossible
+    :undecided => :undecided
+  }
+}
+
+pub fn Planner.tasks_for(self, pairs: [Name], held: Timetable) -> List<Task> {
   var tasks = List<Task>()
   for pair in pairs {
     first = tasks.size
@@ -92,11 +103,7 @@ pub fn Planner.propose(self, pairs: [Name], held: Timetable, edit effort: Int) -
     }
   }
 
-  match search.solve(tasks, edit effort) {
-    :found(days) => :found(@timetable_of(pairs, tasks, days))
-    :impossible => :impossible
-    :undecided => :undecided
-  }
+  tasks
 }
 
 fn Planner.timetable_of(self, pairs: [Name], tasks: [Task], days: [Day]) -> Timetable {

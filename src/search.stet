@@ -25,10 +25,52 @@ pub type Outcome = found(List<Day>) | impossible | undecided
 // Takes what it spends from `effort`, whose unit is about the work of looking at one task. It's
 // quickest if each task is listed after those that it follows.
 pub fn solve(tasks: [Task], edit effort: Int) -> Outcome {
+  claim (result is :found(_)) == finds_within(tasks, old effort)
+
   var search = Search(tasks)
-  while search.outcome is :undecided and search.work < effort { search.step() }
+  while search.outcome is :undecided and search.work < effort {
+    invariant finds(search, effort) == finds_within(tasks, effort)
+
+    spec previous = search
+    search.step()
+    prove stepped(previous) is some(next) and identical(next, search)
+  }
+
   effort -= search.work
   search.outcome
+}
+
+pub spec fn finds_within(tasks: [Task], effort: Int) -> Bool {
+  started(tasks) is some(search) and finds(search, effort)
+}
+
+pub proof fn more_effort_finds_it_too(tasks: [Task], less: Int, more: Int) {
+  about finds_within(tasks, less), finds_within(tasks, more)
+  claim if less <= more and finds_within(tasks, less) { finds_within(tasks, more) }
+
+  if started(tasks) is some(search) { still_finds(search, less, more) }
+}
+
+spec fn finds(search: Search, effort: Int) -> Bool {
+  decreases effort - search.work
+
+  if search.outcome is not :undecided { return search.outcome is :found(_) }
+  search.work < effort and stepped(search) is some(next) and finds(next, effort)
+}
+
+proof fn still_finds(search: Search, less: Int, more: Int) {
+  claim if less <= more and finds(search, less) { finds(search, more) }
+}
+
+// To a proof, these are none if the code panics.
+fn started(tasks: [Task]) -> Search? { Search(tasks) }
+
+fn stepped(search: Search) -> Search? {
+  claim result is some(next) and next.work > search.work
+
+  var next = copy search
+  next.step()
+  next
 }
 
 // The tasks of one pair or one bench, which need different days. `order` has each task that must
@@ -124,7 +166,11 @@ fn Search.start_round(edit self, patience: Int) {
 }
 
 fn Search.step(edit self) {
+  claim @work > old @work
+
+  earlier_work = @work
   if @round.bumps_left > 0 { @bump() } else { @descend() }
+  @work = max(@work, earlier_work + 1)  // Even a tiny step counts, so the effort always runs out.
 }
 
 // Gives a displaced task a day, which may displace others.

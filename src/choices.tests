@@ -1,5 +1,6 @@
 import random
 import ./course { Outage }
+import ./model { benches, pair_names }
 import ./repair { repair }
 import ./samples { march, morning_of, pair_on, two_pairs }
 import ./term { Experiment, Term }
@@ -30,80 +31,7 @@ test "a choice isn't confirmed if the search gives up" {
   expect choose(two_pairs([1, 8, 15, 22]), morning_of(1), Map(), choice, 0) fails Refusal.undecided
 }
 
-// The rest compares whole terms with a plain model, which tries every timetable.
-
-const pair_names: List<Name> = ["ann", "bo", "cy"]
-const benches: List<Name> = ["a", "b", "c"]  // A prerequisite is always earlier in this list.
-
-fn model_allows(course: Course, session: Choice) -> Bool {
-  outages = course.outages.get(session.experiment) else []
-  course.term.afternoons.has(session.date)
-    and course.pairs[session.pair].enrolment.extra.has(session.date)
-    and not outages.any(outage => outage.from == session.date)
-}
-
-fn model_fits(course: Course, now: Now, placed: [Choice], session: Choice) -> Bool {
-  pair = course.pairs[session.pair]
-  if pair.bookings.get(session.experiment) is some(date)
-      and date >= now.today
-      and model_allows(course, Choice { ..session, date }) {
-    if session.date != date { return false }
-  } else if session.date < now.today or (session.date == now.today and now.has_started) {
-    return false
-  }
-
-  for name, other in course.pairs {
-    if name != session.pair and other.bookings.get(session.experiment) == session.date {
-      return false
-    }
-  }
-
-  prerequisites = course.term.experiments[session.experiment].after
-  model_allows(course, session) and placed.all(other => {
-    if other.pair == session.pair and prerequisites.has(other.experiment) {
-      return other.date < session.date
-    }
-
-    other.date != session.date
-      or (other.pair != session.pair and other.experiment != session.experiment)
-  })
-}
-
-fn model_can_finish(course: Course, now: Now, pairs: [Name], placed: [Choice] = []) -> Bool {
-  for pair in pairs {
-    for experiment in benches {
-      is_placed = placed.any(session => session.pair == pair and session.experiment == experiment)
-      if is_placed or course.pairs[pair].done.has(experiment) { continue }
-      return course.term.afternoons.any(date => {
-        session = Choice { pair, experiment, date }
-        model_fits(course, now, placed, session)
-          and model_can_finish(course, now, pairs, placed + [session])
-      })
-    }
-  }
-
-  true
-}
-
-fn model_confirms(take course: Course, now: Now, choice: Choice) -> Bool {
-  if course.pairs[choice.pair].done.has(choice.experiment) { return false }
-  if choice.date < now.today or (choice.date == now.today and now.has_started) { return false }
-
-  // A pair's own suspended bookings count too, since their benches may be mended.
-  for other, date in course.pairs[choice.pair].bookings {
-    if other == choice.experiment or date < now.today { continue }
-    (first, second) = if date < choice.date {
-      (other, choice.experiment)
-    } else {
-      (choice.experiment, other)
-    }
-
-    if date == choice.date or course.term.experiments[first].after.has(second) { return false }
-  }
-
-  course.pairs[choice.pair].bookings[choice.experiment] = choice.date
-  model_allows(course, choice) and model_can_finish(course, now, pair_names)
-}
+// The rest compares whole terms with the plain model.
 
 fn random_course(edit rng: random.Rng) -> Course {
   var dates = march(1).through(march(7))
@@ -130,16 +58,16 @@ test "through a term of mishaps, choices and strandings agree with the model" {
       now = Now { today: march(1 + half_days / 2), has_started: half_days % 2 == 1 }
       repaired = repair(course, now, held)
       held = repaired.timetable
-      expect repaired.stranded.is_empty() == model_can_finish(course, now, pair_names)
+      expect repaired.stranded.is_empty() == model.can_finish(course, now, pair_names)
       for name, _ in repaired.stranded {
-        expect not model_can_finish(course, now, held.keys() + [name])
+        expect not model.can_finish(course, now, held.keys() + [name])
         stranded += 1
       }
 
       (pair, experiment) = (pair_names[rng.below(3)], benches[rng.below(3)])
       safe = safe_dates(course, now, held, pair, experiment)
       expect safe == march(1).through(march(8)).filter(date => {
-        model_confirms(course, now, Choice { pair, experiment, date })
+        model.objections(course, now, Choice { pair, experiment, date }).is_empty()
       })
 
       if rng.choice(safe) is some(date) {

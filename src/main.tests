@@ -4,16 +4,13 @@ import json
 import tasks
 import server/access_test { Customer }
 import server/request_search
-import server/scenarios { Reply, TestClient, anonymous, as_user, kill, start, wait }
+import server/scenarios { Reply, TestClient, anonymous, kill, start, wait }
+import ./drawn_term
+import ./samples { log_in }
 
 const environment: List<Text> = ["INSTRUCTOR_NAME=fresnel", "INSTRUCTOR_PASSWORD=fresnel password"]
 
 fn with_server(scene: fn()) { scenarios.run(main, settings: environment, scene) }
-
-fn log_in(name: Str) -> TestClient {
-  as_user(name)
-    .with_login(anonymous().post("/login", "name={name}&password={name}+password", :form))
-}
 
 // Three Mondays and two Tuesdays. Two Monday pairs only just fit.
 const short_term = `
@@ -346,6 +343,24 @@ test "a pair changes its password, and the instructor resets a forgotten one" wi
     expect instructor.put("/pairs/ann/password", `{"password": "ann password"}`).status() == 204
     expect log_in("ann").get("/pairs/ann").status() == 200
   })
+}
+
+test "through drawn terms, every reply agrees with the model" with scenarios {
+  set_time_limit(5m)
+  var seen = Set<Text>()
+  for seed in 0..60 { with_server(() => seen.extend(drawn_term.play(u64(seed)))) }
+
+  // Each case was tried, apart from those where the search gives up.
+  for (kind, count) in [
+    ("choice saved", 3),
+    ("choice refused", 9),
+    ("change saved", 7),
+    ("change refused", 5),
+    ("stranded", 4),
+    ("booking", 6),
+  ] {
+    expect seen.count(event => event.starts_with(kind)) == count
+  }
 }
 
 // The next two tests find the routes by themselves, and copy these requests.

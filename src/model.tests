@@ -3,7 +3,9 @@
 import time { Date }
 import ./choices { Choice }
 import ./course { Course, Pair, Weekday }
+import ./repair { Stranding }
 import ./term { Name, Now, Term }
+import ./timetable { Timetable }
 
 pub const pair_names: List<Name> = ["ann", "bo", "cy"]
 pub const benches: List<Name> = ["a", "b", "c"]  // A prerequisite is always earlier in this list.
@@ -142,4 +144,66 @@ pub fn objections(take course: Course, now: Now, choice: Choice) -> List<Text> {
   }
 
   found
+}
+
+// Whether these plans give each of their pairs all that it needs, and break no rule in doing so.
+pub fn is_timetable(course: Course, now: Now, plans: Timetable) -> Bool {
+  var planned = needs_of(course, now, plans.keys())
+  for edit need in planned {
+    need.dates.retain(date => plans[need.pair].get(need.experiment) == date)
+  }
+
+  can_place(course.term, planned)
+}
+
+// Who is stranded and why, where `held` is the timetable that was last saved.
+pub fn strandings(course: Course, now: Now, held: Timetable) -> Map<Name, Stranding> {
+  in_turn = course.pairs.keys().sorted_by(name => {
+    plan = held.get(name) else return (2, name)
+    (if is_timetable(course, now, Map.of_pairs([(name, plan)])) { 0 } else { 1 }, name)
+  })
+
+  var fitted = List<Name>(), stranded = Map<Name, Stranding>()
+  for name in in_turn {
+    if can_finish(course, now, fitted + [name]) {
+      fitted.push(name)
+    } else {
+      stranded[name] = stranding(course, now, name)
+    }
+  }
+
+  stranded
+}
+
+fn stranding(course: Course, now: Now, pair: Name) -> Stranding {
+  if can_finish(course, now, [pair]) { return Stranding { reason: :crowded_out } }
+
+  // What the pair could have if it were free to move its bookings, or to keep them.
+  var unbooked = copy course
+  unbooked.pairs[pair].bookings.clear()
+  var freed = needs_of(unbooked, now, [pair])
+  for edit need in freed {
+    if standing_date(course, now, pair, need.experiment) is some(date) { need.dates.push(date) }
+  }
+
+  unavailable = freed.filter(need => need.dates.is_empty()).map(need => need.experiment)
+  if not unavailable.is_empty() { return Stranding { reason: :no_afternoon_left, unavailable } }
+  Stranding {
+    reason: if can_place(course.term, freed) { :own_bookings } else { :too_few_afternoons },
+  }
+}
+
+// Every status that's true of a booking.
+pub fn statuses(course: Course, now: Now, booking: Choice, is_stranded: Bool) -> List<Text> {
+  var found = obstacles(course, booking)
+  if booking.date < now.today { found.push("missed") }
+  if not found.is_empty() { return found }
+
+  prerequisites = course.term.experiments[booking.experiment].after
+  is_waiting = is_stranded and not course.pairs[booking.pair].done.has_all(prerequisites)
+  [if is_waiting { "awaiting_prerequisite" } else { "confirmed" }]
+}
+
+pub fn is_under_way(course: Course, now: Now, pair: Name, experiment: Name) -> Bool {
+  standing_date(course, now, pair, experiment) is some(date) and has_started(now, date)
 }

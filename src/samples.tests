@@ -1,5 +1,6 @@
 // Courses for the other tests. They're in March 2027, which begins on a Monday.
 import time { Date }
+import server/scenarios { TestClient, anonymous, as_user }
 import ./course { Course, Enrolment, Pair, Weekday }
 import ./term { Experiment, Name, Now, Term }
 
@@ -21,4 +22,9 @@ pub fn two_pairs(afternoons: [Int]) -> Course {
   course.pairs["ann"] = pair_on([:monday])
   course.pairs["bo"] = pair_on([:monday])
   course
+}
+
+pub fn log_in(name: Str) -> TestClient {
+  as_user(name)
+    .with_login(anonymous().post("/login", "name={name}&password={name}+password", :form))
 }

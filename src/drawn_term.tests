@@ -1,0 +1,278 @@
+// Plays a randomly drawn term through the server's routes, and compares every reply with the model.
+import json { Json }
+import random
+import time { Date, TimeOfDay }
+import server/scenarios { Reply, TestClient, wait }
+import ./choices { Choice }
+import ./course { Course, Enrolment, Outage, Pair, Sessions, Weekday }
+import ./model { benches, pair_names }
+import ./repair { Stranding }
+import ./samples { log_in, march }
+import ./term { Experiment, Name, Now, Term }
+import ./timetable { Timetable }
+
+// The term can have a second Monday and Tuesday.
+const dates = march(1).through(march(9))
+
+// How many hours each is ahead of UTC in March.
+const zones: List<(Text, Int)> = [("UTC", 0), ("Pacific/Auckland", 13), ("Pacific/Honolulu", -10)]
+
+fn some_of<T: Key + Copy>(edit rng: random.Rng, items: [T], chance: F64) -> Set<T> {
+  var drawn = items.filter(_ => rng.chance(chance))
+  rng.shuffle(edit drawn)
+  Set.of(drawn)
+}
+
+fn one_of<T: Copy>(edit rng: random.Rng, items: [T]) -> T { items[rng.below(items.size)] }
+
+fn draw_term(edit rng: random.Rng) -> Term {
+  var term = Term { afternoons: some_of(edit rng, dates, 0.9), experiments: Map() }
+  for name in some_of(edit rng, benches, 0.95) { term.experiments[name] = Experiment {} }
+  for name in term.experiments.keys() {
+    earlier = term.experiments.keys().filter(other => other < name)
+    term.experiments[name].after = some_of(edit rng, earlier, 0.5)
+  }
+
+  if rng.chance(0.2) {
+    term.time_zone = one_of(edit rng, zones).0
+    term.starts_at.hour = one_of(edit rng, [9, 22])
+  }
+
+  term
+}
+
+fn draw_enrolment(edit rng: random.Rng) -> Enrolment {
+  Enrolment {
+    weekdays: some_of(edit rng, Weekday.all, 0.75),
+    extra: some_of(edit rng, dates, 0.2),
+    absent: some_of(edit rng, dates, 0.1),
+    required: if rng.chance(0.3) { some_of(edit rng, benches, 0.7) } else { none },
+  }
+}
+
+fn draw_outage(edit rng: random.Rng) -> Outage {
+  first = rng.between(1, 9)
+  Outage {
+    from: march(first),
+    through: if rng.chance(0.8) { march(first + rng.below(4)) } else { none },
+  }
+}
+
+type Play {
+  rng: random.Rng,
+  instructor: TestClient,
+  clients: Map<Name, TestClient> = Map(),
+  course: Course = Course { term: Term { afternoons: Set(), experiments: Map() } },
+  held: Timetable = Map(),  // what the server last saved
+  seen: List<Text> = [],
+}
+
+// Returns a word for each thing that happened, so that a test can see what was tried.
+pub fn play(seed: u64) -> List<Text> {
+  var run = Play { rng: random.new(seed), instructor: log_in("fresnel") }
+  run.set_term()
+  for name in pair_names { run.enrol(name) }
+  for _ in 0..30 { run.take_a_step() }
+  run.seen
+}
+
+fn Play.take_a_step(edit self) {
+  (pair, experiment) = (one_of(edit @rng, pair_names), one_of(edit @rng, benches))
+  if not @course.pairs.has(pair) { return @enrol(pair) }
+  if not @course.term.experiments.has(experiment) { return @set_term() }
+
+  match @rng.below(24) {
+    0..=9 => @book(pair, experiment)
+    10..=11 => @cancel(pair, @rng.choice(@course.pairs[pair].bookings.keys()) else experiment)
+    12..=14 => @set_outages(experiment)
+    15..=16 => @toggle_sign_off(pair, experiment)
+    17..=18 => @set_enrolment(pair)
+    19 => @set_term()
+    20 => @withdraw(pair)
+    else => {
+      wait(12h)
+      _ = @compare_timetable()
+    }
+  }
+}
+
+fn now_in(term: Term) -> Now {
+  (_, hours_ahead) = zones.first_where(zone => zone.0 == term.time_zone) else panic("it was drawn")
+  local = Clock.now() + 1h * hours_ahead
+  today = time.date(local)
+  Now { today, has_started: local >= today.at(term.starts_at) }
+}
+
+fn Play.now(self) -> Now { now_in(@course.term) }
+
+fn Play.book(edit self, pair: Name, experiment: Name) {
+  safe = dates.filter(date => {
+    model.objections(@course, @now(), Choice { pair, experiment, date }).is_empty()
+  })
+
+  already_stranded = model.strandings(@course, @now(), @held).size
+  options = json.object().put("safe_dates", safe).put("already_stranded", already_stranded).finish()
+  expect @clients[pair].get("/pairs/{pair}/options/{experiment}").body == options
+
+  // A date that somebody has booked is the likeliest to be refused for a rare reason.
+  booked = @course.pairs.values().flat_map(other => other.bookings.values())
+  likely = if @rng.chance(0.6) {
+    safe[..]
+  } else if @rng.chance(0.5) {
+    booked[..]
+  } else {
+    dates[..]
+  }
+
+  date = @rng.choice(likely) else one_of(edit @rng, dates)
+  body = json.object().put("date", date).finish()
+  reply = @clients[pair].put("/pairs/{pair}/bookings/{experiment}", body)
+  if safe.has(date) {
+    expect reply.status() == 200 and reply.text_at("date") == "{date}"
+    is_move = @course.pairs[pair].bookings.has(experiment)
+    @seen.push(if is_move { "choice saved: moved" } else { "choice saved: booked" })
+    @course.pairs[pair].bookings[experiment] = date
+    @held = @compare_timetable()
+  } else {
+    expect reply.status() == 409 and reply.json_at("alternatives") == options
+    code = reply.text_at("error")
+    expect model.objections(@course, @now(), Choice { pair, experiment, date }).has(code)
+    @seen.push("choice refused: {code}")
+    _ = @compare_timetable()
+  }
+}
+
+fn Play.cancel(edit self, pair: Name, experiment: Name) {
+  is_by_pair = @rng.chance(0.7)
+  client = if is_by_pair { @clients[pair] } else { @instructor }
+  reply = client.delete("/pairs/{pair}/bookings/{experiment}")
+  if not @course.pairs[pair].bookings.has(experiment) {
+    expect reply.status() == 404
+  } else if is_by_pair and model.is_under_way(@course, @now(), pair, experiment) {
+    expect reply.status() == 409 and reply.text_at("error") == "too_late"
+  } else {
+    expect reply.status() == 204
+    @course.pairs[pair].bookings.swap_remove(experiment)
+    @seen.push("choice saved: cancelled")
+  }
+
+  _ = @compare_timetable()
+}
+
+fn Play.set_term(edit self) {
+  term = draw_term(edit @rng)
+  @settle("term", @instructor.put("/term", json.encode(term)), course => {
+    course.term = term
+    course.outages.retain((bench, _) => term.experiments.has(bench))
+  })
+}
+
+fn Play.set_outages(edit self, bench: Name) {
+  outages = List.filled_by(@rng.below(3), _ => draw_outage(edit @rng))
+  reply = @instructor.put("/benches/{bench}", json.object().put("outages", outages).finish())
+  @settle("outages", reply, course => course.outages[bench] = outages)
+}
+
+fn Play.enrol(edit self, name: Name) {
+  enrolment = draw_enrolment(edit @rng)
+  pair = json.object().put("name", name).put("password", "{name} password")
+  reply = @instructor.post("/pairs", pair.put("enrolment", enrolment).finish())
+  if reply.status() == 201 { @clients[name] = log_in(name) }
+  @settle("new pair", reply, course => course.pairs[name] = Pair { account: "", enrolment }, 201)
+}
+
+fn Play.set_enrolment(edit self, pair: Name) {
+  enrolment = draw_enrolment(edit @rng)
+  reply = @instructor.put("/pairs/{pair}/enrolment", json.encode(enrolment))
+  @settle("enrolment", reply, course => course.pairs[pair].enrolment = enrolment)
+}
+
+fn Play.withdraw(edit self, pair: Name) {
+  reply = @instructor.delete("/pairs/{pair}")
+  @settle("withdrawal", reply, course => { course.pairs.swap_remove(pair) })
+}
+
+fn Play.toggle_sign_off(edit self, pair: Name, experiment: Name) {
+  path = "/pairs/{pair}/done/{experiment}"
+  if @course.pairs[pair].done.has(experiment) {
+    return @settle("undo", @instructor.delete(path), course => {
+      course.pairs[pair].done.swap_remove(experiment)
+    })
+  }
+
+  @settle("sign-off", @instructor.put(path, ""), course => {
+    course.pairs[pair].done.add(experiment)
+    course.pairs[pair].bookings.swap_remove(experiment)
+  })
+}
+
+// Checks the reply to one of the instructor's changes, and makes it in the model if it's allowed.
+fn Play.settle(edit self, what: Str, reply: Reply, change: fn(edit Course), status: Int = 200) {
+  var changed = copy @course
+  change(edit changed)
+  now = now_in(changed.term)
+  if changed.pairs.all((_, pair) => model.contradictions(changed.term, now, pair).is_empty()) {
+    expect reply.status() == status
+    @course = changed
+    expect strandings_in(reply) == model.strandings(@course, now, @held)
+    @seen.push("change saved: {what}")
+    @held = @compare_timetable()
+  } else {
+    expect reply.status() == 409
+    (code, name) = (reply.text_at("error"), Name(reply.text_at("pair")))
+    expect model.contradictions(changed.term, now, changed.pairs[name]).has(code)
+    @seen.push("change refused: {code}")
+    _ = @compare_timetable()
+  }
+}
+
+// The order of the unavailable experiments doesn't matter.
+fn strandings_in(reply: Reply) -> Map<Name, Stranding> {
+  var stranded = json.decode<Map<Name, Stranding>>(reply.json_at("stranded"))
+  for _, edit stranding in stranded { stranding.unavailable.sort() }
+  stranded
+}
+
+data ShownBooking { date: Date, status: Text }
+
+data ShownPair is Json {
+  enrolment: Enrolment,
+  done: Set<Name>,
+  bookings: Map<Name, ShownBooking>,
+  fallback: Sessions?,
+  stranded: Stranding?,
+}
+
+// Compares all that the instructor is shown with the model, and returns the fallback timetable.
+fn Play.compare_timetable(edit self) -> Timetable {
+  (reply, now) = (@instructor.get("/timetable"), @now())
+  stranded = model.strandings(@course, now, @held)
+  expect strandings_in(reply) == stranded
+  for _, stranding in stranded { @seen.push("stranded: {stranding.reason.name}") }
+
+  shown = json.decode<Map<Name, ShownPair>>(reply.json_at("pairs"))
+  expect shown.keys() == @course.pairs.keys().sorted()
+
+  var plans: Timetable = Map()
+  for name, record in shown {
+    pair = @course.pairs[name]
+    expect record.enrolment == pair.enrolment and record.done == pair.done
+    expect Map.of_pairs(record.bookings.map((bench, it) => (bench, it.date))) == pair.bookings
+    for experiment, ShownBooking { date, status } in record.bookings {
+      booking = Choice { pair: name, experiment, date }
+      expect model.statuses(@course, now, booking, stranded.has(name)).has(status)
+      @seen.push("booking: {status}")
+    }
+
+    expect record.stranded?.reason == stranded.get(name)?.reason
+    expect (record.fallback is none) == stranded.has(name)
+    if record.fallback is some(plan) { plans[name] = plan }
+  }
+
+  if @rng.choice(shown.keys()) is some(name) {
+    expect @clients[name].get("/pairs/{name}").body == reply.json_at("pairs.{name}")
+  }
+
+  expect model.is_timetable(@course, now, plans)
+  plans
+}

@@ -1,9 +1,9 @@
 import random
-import ./course { Outage }
+import ./course { Enrolment, Pair }
+import ./draws { one_of }
 import ./model { benches, pair_names }
-import ./repair { repair }
+import ./repair { Repair, repair }
 import ./samples { march, morning_of, pair_on, two_pairs }
-import ./term { Experiment, Term }
 
 fn pick(course: Course, pair: Name, experiment: Name, day: Int) -> Confirmation {
   choose(course, morning_of(1), Map(), Choice { pair, experiment, date: march(day) })
@@ -31,65 +31,92 @@ test "a choice isn't confirmed if the search gives up" {
   expect choose(two_pairs([1, 8, 15, 22]), morning_of(1), Map(), choice, 0) fails Refusal.undecided
 }
 
-// The rest compares whole terms with the plain model.
+// The rest compares whole terms with the plain model. It needs no server, so it gets through far
+// more of them than drawn_term.tests does.
 
-fn random_course(edit rng: random.Rng) -> Course {
-  var dates = march(1).through(march(7))
-  rng.shuffle(edit dates)
-  var course = Course { term: Term { afternoons: Set.of(dates), experiments: Map() } }
-  for at in reverse 0..benches.size {
-    after = Set.of(benches[..at].filter(_ => rng.chance(0.4)))
-    course.term.experiments[benches[at]] = Experiment { after }
+// Makes any of the changes that aren't a choice, though it may contradict a pair's record.
+fn draw_change(edit rng: random.Rng, edit course: Course) {
+  (name, experiment) = (one_of(edit rng, pair_names), one_of(edit rng, benches))
+  if not course.pairs.has(name) {
+    course.pairs[name] = Pair { account: "", enrolment: draws.enrolment(edit rng) }
+    course.pairs = Map.of(course.pairs.keys().sorted(), it => (it, course.pairs[it]))
+    return
   }
 
+  match rng.below(16) {
+    0..=4 => course.outages.get_or_insert(experiment, []).push(draws.outage(edit rng))
+    5..=6 => course.outages.clear()
+    7..=9 => course.pairs[name].sign_off(experiment)
+    10 => course.pairs[name].done.clear()
+    11 => course.pairs[name].bookings.swap_remove(experiment)
+    12..=13 => course.pairs[name].enrolment = draws.enrolment(edit rng)
+    14 => course.term = draws.term(edit rng)
+    else => course.pairs.retain((other, _) => other != name)
+  }
+}
+
+// Also checks that the code and the model agree on that.
+fn is_consistent(course: Course, now: Now) -> Bool {
+  course.pairs.all((_, pair) => {
+    expected = model.contradictions(course.term, now, pair)
+    found = pair.contradiction(course.term, now)
+    expect if found is some(reason) { expected.has(reason.name) } else { expected.is_empty() }
+    found is none
+  })
+}
+
+// Checks who is stranded and why.
+fn checked_repair(course: Course, now: Now, held: Timetable) -> Repair {
+  var repaired = repair(course, now, held)
+  for _, edit stranding in repaired.stranded { stranding.unavailable.sort() }
+  expect repaired.stranded == model.strandings(course, now, held)
+  expect repaired.stranded.is_empty() == model.can_finish(course, now, course.pairs.keys())
+  repaired
+}
+
+fn play_term(edit rng: random.Rng, edit seen: Map<Text, Int>) {
+  var course = Course { term: draws.term(edit rng) }, held: Timetable = Map(), half_days = 0
   for name in pair_names {
     course.pairs[name] = pair_on([])
-    course.pairs[name].enrolment.extra = Set.of(dates.filter(_ => rng.chance(0.75)))
+    course.pairs[name].enrolment = Enrolment { ..draws.enrolment(edit rng), required: none }
   }
 
-  course
+  for _ in 0..12 {
+    if rng.chance(0.3) { half_days += 1 }
+    now = Now { today: march(1 + half_days / 2), has_started: half_days % 2 == 1 }
+
+    var changed = copy course
+    if rng.chance(0.6) { draw_change(edit rng, edit changed) }
+    if is_consistent(changed, now) { course = changed }
+
+    repaired = checked_repair(course, now, held)
+    held = repaired.timetable
+    for _, stranding in repaired.stranded { seen.increment(stranding.reason.name) }
+
+    pair = rng.choice(course.pairs.keys()) else continue
+    experiment = rng.choice(course.term.experiments.keys()) else continue
+    safe = safe_dates(course, now, held, pair, experiment)
+    expect safe == draws.dates.filter(date => {
+      model.objections(course, now, Choice { pair, experiment, date }).is_empty()
+    })
+
+    date = rng.choice(safe) else continue
+    confirmation = choose(course, now, held, Choice { pair, experiment, date })
+    course = confirmation.course
+    held = confirmation.timetable
+    seen.increment("confirmed")
+  }
 }
 
 test "through a term of mishaps, choices and strandings agree with the model" {
-  var rng = random.new(3), confirmed = 0, stranded = 0
-  for _ in 0..200 {
-    var course = random_course(edit rng), held: Timetable = Map(), half_days = 0
-    for _ in 0..12 {
-      now = Now { today: march(1 + half_days / 2), has_started: half_days % 2 == 1 }
-      repaired = repair(course, now, held)
-      held = repaired.timetable
-      expect repaired.stranded.is_empty() == model.can_finish(course, now, pair_names)
-      for name, _ in repaired.stranded {
-        expect not model.can_finish(course, now, held.keys() + [name])
-        stranded += 1
-      }
+  set_time_limit(120s)
+  var rng = random.new(3), seen = Map<Text, Int>()
+  for _ in 0..1000 { play_term(edit rng, edit seen) }
+  expect seen.size == 5 and seen.all((_, count) => count > 500)  // Each was well tried.
+}
 
-      (pair, experiment) = (pair_names[rng.below(3)], benches[rng.below(3)])
-      safe = safe_dates(course, now, held, pair, experiment)
-      expect safe == march(1).through(march(8)).filter(date => {
-        model.objections(course, now, Choice { pair, experiment, date }).is_empty()
-      })
-
-      if rng.choice(safe) is some(date) {
-        confirmation = choose(course, now, held, Choice { pair, experiment, date })
-        course = confirmation.course
-        held = confirmation.timetable
-        confirmed += 1
-      }
-
-      match rng.below(6) {
-        0 => half_days += 1
-        1 => {
-          date = march(rng.between(1, 7))
-          course.outages.get_or_insert(experiment, []).push(Outage { from: date, through: date })
-        }
-        2 if course.pairs[pair].done.has_all(course.term.experiments[experiment].after) => {
-          course.pairs[pair].sign_off(experiment)
-        }
-        else => {}
-      }
-    }
-  }
-
-  expect confirmed > 500 and stranded > 500  // Both were well tried.
+// `stet test --for 5m` keeps trying new ones.
+test "so do those of any other term" (seed: u64) {
+  var rng = random.new(seed), seen = Map<Text, Int>()
+  play_term(edit rng, edit seen)
 }

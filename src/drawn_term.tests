@@ -5,58 +5,12 @@ import time { Date, TimeOfDay }
 import server/scenarios { Reply, TestClient, wait }
 import ./choices { Choice }
 import ./course { Course, Enrolment, Outage, Pair, Sessions, Weekday }
+import ./draws { dates, one_of, zones }
 import ./model { benches, pair_names }
 import ./repair { Stranding }
 import ./samples { log_in, march }
 import ./term { Experiment, Name, Now, Term }
 import ./timetable { Timetable }
-
-// The term can have a second Monday and Tuesday.
-const dates = march(1).through(march(9))
-
-// How many hours each is ahead of UTC in March.
-const zones: List<(Text, Int)> = [("UTC", 0), ("Pacific/Auckland", 13), ("Pacific/Honolulu", -10)]
-
-fn some_of<T: Key + Copy>(edit rng: random.Rng, items: [T], chance: F64) -> Set<T> {
-  var drawn = items.filter(_ => rng.chance(chance))
-  rng.shuffle(edit drawn)
-  Set.of(drawn)
-}
-
-fn one_of<T: Copy>(edit rng: random.Rng, items: [T]) -> T { items[rng.below(items.size)] }
-
-fn draw_term(edit rng: random.Rng) -> Term {
-  var term = Term { afternoons: some_of(edit rng, dates, 0.9), experiments: Map() }
-  for name in some_of(edit rng, benches, 0.95) { term.experiments[name] = Experiment {} }
-  for name in term.experiments.keys() {
-    earlier = term.experiments.keys().filter(other => other < name)
-    term.experiments[name].after = some_of(edit rng, earlier, 0.5)
-  }
-
-  if rng.chance(0.2) {
-    term.time_zone = one_of(edit rng, zones).0
-    term.starts_at.hour = one_of(edit rng, [9, 22])
-  }
-
-  term
-}
-
-fn draw_enrolment(edit rng: random.Rng) -> Enrolment {
-  Enrolment {
-    weekdays: some_of(edit rng, Weekday.all, 0.75),
-    extra: some_of(edit rng, dates, 0.2),
-    absent: some_of(edit rng, dates, 0.1),
-    required: if rng.chance(0.3) { some_of(edit rng, benches, 0.7) } else { none },
-  }
-}
-
-fn draw_outage(edit rng: random.Rng) -> Outage {
-  first = rng.between(1, 9)
-  Outage {
-    from: march(first),
-    through: if rng.chance(0.8) { march(first + rng.below(4)) } else { none },
-  }
-}
 
 type Play {
   rng: random.Rng,
@@ -160,7 +114,7 @@ fn Play.cancel(edit self, pair: Name, experiment: Name) {
 }
 
 fn Play.set_term(edit self) {
-  term = draw_term(edit @rng)
+  term = draws.term(edit @rng)
   @settle("term", @instructor.put("/term", json.encode(term)), course => {
     course.term = term
     course.outages.retain((bench, _) => term.experiments.has(bench))
@@ -168,13 +122,13 @@ fn Play.set_term(edit self) {
 }
 
 fn Play.set_outages(edit self, bench: Name) {
-  outages = List.filled_by(@rng.below(3), _ => draw_outage(edit @rng))
+  outages = List.filled_by(@rng.below(3), _ => draws.outage(edit @rng))
   reply = @instructor.put("/benches/{bench}", json.object().put("outages", outages).finish())
   @settle("outages", reply, course => course.outages[bench] = outages)
 }
 
 fn Play.enrol(edit self, name: Name) {
-  enrolment = draw_enrolment(edit @rng)
+  enrolment = draws.enrolment(edit @rng)
   pair = json.object().put("name", name).put("password", "{name} password")
   reply = @instructor.post("/pairs", pair.put("enrolment", enrolment).finish())
   if reply.status() == 201 { @clients[name] = log_in(name) }
@@ -182,7 +136,7 @@ fn Play.enrol(edit self, name: Name) {
 }
 
 fn Play.set_enrolment(edit self, pair: Name) {
-  enrolment = draw_enrolment(edit @rng)
+  enrolment = draws.enrolment(edit @rng)
   reply = @instructor.put("/pairs/{pair}/enrolment", json.encode(enrolment))
   @settle("enrolment", reply, course => course.pairs[pair].enrolment = enrolment)
 }

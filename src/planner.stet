@@ -122,6 +122,6 @@ pub fn Planner.unavailable_experiments(self, pair: Name) -> List<Name> {
 }
 
 // Whether the pair could finish if it moved its own bookings, and had every free bench to itself.
-pub fn Planner.fits_by_rebooking(self, pair: Name, edit effort: Int) -> Bool {
-  search.solve(@needs[pair].map(need => need.task), edit effort) is :found(_)
+pub fn Planner.try_rebooking(self, pair: Name, edit effort: Int) -> search.Outcome {
+  search.solve(@needs[pair].map(need => need.task), edit effort)
 }

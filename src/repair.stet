@@ -97,18 +97,27 @@ fn fit_in_turn(
   (timetable, undecided)
 }
 
-// One pair by itself is a very small search.
-const effort_to_explain = 10_000
+// One pair by itself is a small search, which takes about a fifth of this on the largest course.
+const effort_to_explain = 50_000
 
-fn explain(planner: Planner, pair: Name, is_undecided: Bool) -> Stranding {
+fn explain(
+  planner: Planner,
+  pair: Name,
+  is_undecided: Bool,
+  effort: Int = effort_to_explain,
+) -> Stranding {
   unavailable = planner.unavailable_experiments(pair)
   if not unavailable.is_empty() { return Stranding { reason: :no_afternoon_left, unavailable } }
 
-  var effort = effort_to_explain
-  reason: Reason = if planner.propose([pair], Map(), edit effort) is :impossible {
-    if planner.fits_by_rebooking(pair, edit effort) { :own_bookings } else { :too_few_afternoons }
-  } else {
-    if is_undecided { :undecided } else { :crowded_out }
+  var effort_left = effort
+  reason: Reason = match planner.propose([pair], Map(), edit effort_left) {
+    :found(_) => if is_undecided { :undecided } else { :crowded_out }
+    :undecided => :undecided
+    :impossible => match planner.try_rebooking(pair, edit effort_left) {
+      :found(_) => :own_bookings
+      :undecided => :undecided
+      :impossible => :too_few_afternoons
+    }
   }
 
   Stranding { reason }

@@ -6,6 +6,7 @@ import server/http { Request, SignedIn, Staff }
 import server/verbs { Verbs }
 import ./access
 import ./course { Course, Enrolment, Pair, Sessions }
+import ./promises
 import ./repair { Repair, Stranding, repair }
 import ./state { database }
 import ./term { Name, Now }
@@ -56,9 +57,36 @@ fn show_pair(caller: SignedIn<Text>, request: Request, pair: Name) -> PairView {
 }
 
 fn pair_view(course: Course, now: Now, repaired: Repair, name: Name) -> PairView {
+  proved require promises.is_sound(course, now, repaired.timetable)
+  proved require if course.pairs.has(name) {
+    repaired.stranded.has(name) != repaired.timetable.has(name)
+  }
+
+  claim (result.stranded is none) == promises.finishes(course, repaired.timetable, name)
+  claim identical(result.fallback, repaired.timetable.get(name))
+  claim every experiment: Name {
+    result.bookings.get(experiment)?.date == course.pairs[name].bookings.get(experiment)
+  }
+
+  claim every experiment, booking in result.bookings {
+    if booking.status is :confirmed {
+      can_go_ahead(course, now, course.pairs[name], result.fallback, experiment, booking.date)
+    }
+  }
+
   pair = course.pairs[name]
   var bookings = Map<Name, BookingView>()
   for experiment, date in pair.bookings {
+    invariant every bench: Name {
+      bookings.get(bench)?.date == if _rest.has(bench) { none } else { pair.bookings.get(bench) }
+    }
+
+    invariant every bench, booking in bookings {
+      if booking.status is :confirmed {
+        can_go_ahead(course, now, pair, repaired.timetable.get(name), bench, booking.date)
+      }
+    }
+
     status = booking_status(course, now, pair, experiment, repaired.stranded.has(name))
     bookings[experiment] = BookingView { date, status }
   }
@@ -72,6 +100,23 @@ fn pair_view(course: Course, now: Now, repaired: Repair, name: Name) -> PairView
   }
 }
 
+// The session can take place, and each prerequisite is done or has an earlier one in the plan.
+spec fn can_go_ahead(
+  course: Course,
+  now: Now,
+  pair: Pair,
+  plan: Sessions?,
+  bench: Name,
+  date: Date,
+) -> Bool {
+  now.today <= date
+    and promises.can_take_place(course, pair, bench, date)
+    and course.term.experiments.get(bench) is some(experiment)
+    and every earlier in experiment.after {
+      pair.done.has(earlier) or (plan?.get(earlier) is some(first) and first < date)
+    }
+}
+
 fn booking_status(
   course: Course,
   now: Now,
@@ -79,6 +124,14 @@ fn booking_status(
   experiment: Name,
   is_stranded: Bool,
 ) -> Status {
+  claim if result is :confirmed {
+    pair.bookings.get(experiment) is some(date)
+      and now.today <= date
+      and promises.can_take_place(course, pair, experiment, date)
+      and course.term.experiments.get(experiment) is some(listed)
+      and (not is_stranded or every earlier in listed.after { pair.done.has(earlier) })
+  }
+
   date = pair.bookings[experiment]
   is_prepared = pair.done.has_all(course.term.experiments[experiment].after)
   match course.obstacle(pair, experiment, date) {

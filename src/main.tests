@@ -5,6 +5,7 @@ import tasks
 import server/access_test { Customer }
 import server/request_search
 import server/scenarios { Reply, TestClient, anonymous, kill, start, wait }
+import server/two_worlds
 import ./drawn_term
 import ./samples { log_in }
 
@@ -363,12 +364,73 @@ test "through drawn terms, every reply agrees with the model" with scenarios {
   }
 }
 
+test "a pair can't tell what's been booked on afternoons that it doesn't attend" with scenarios {
+  set_time_limit(5m)
+  two_worlds.run(with_server, worlds => {
+    instructor = log_in("fresnel")
+    expect instructor.put("/term", short_term).status() == 200
+    expect enrol(instructor, "ann", ["tuesday"]).status() == 201
+    expect enrol(instructor, "bo", ["monday"]).status() == 201
+
+    (ann, bo) = (log_in("ann"), log_in("bo"))
+    _ = worlds.secretly(
+      owner: ann,
+      outsiders: [bo, anonymous()],
+      () => book(ann, "ann", "lenses", 2),
+    )
+    expect book(bo, "bo", "lenses", 2).status() == 409
+    expect book(bo, "bo", "lenses", 8).status() == 200
+  })
+}
+
+fn enrol_and_book(instructor: TestClient, name: Str) -> Reply {
+  expect enrol(instructor, name, ["monday"]).status() == 201
+  book(log_in(name), name, "lenses", 1)
+}
+
+// Its fallback and options have to depend on what the others book, so the secret is just the name.
+test "a pair can tell that another is in its way, but not what it's called" with scenarios {
+  set_time_limit(5m)
+  two_worlds.run(
+    with_server,
+    worlds => {
+      instructor = log_in("fresnel")
+      expect instructor.put("/term", short_term).status() == 200
+      expect enrol(instructor, "bo", ["monday"]).status() == 201
+
+      bo = log_in("bo")
+      _ = worlds.secretly_either(
+        owner: instructor,
+        outsiders: [bo, anonymous()],
+        () => enrol_and_book(instructor, "ann"),
+        () => enrol_and_book(instructor, "abe"),
+      )
+      expect book(bo, "bo", "lenses", 1).text_at("error") == "bench_taken"
+      expect book(bo, "bo", "michelson", 8).text_at("error") == "would_strand"
+    },
+    except: ["POST /login"],  // The test would hand the outsider the other pair's password.
+  )
+}
+
+// This uses every field, so that the tests below try them all.
+const full_term = `
+  {
+    "time_zone": "Europe/London",
+    "starts_at": "13:30:00",
+    "afternoons": ["2027-03-01", "2027-03-02", "2027-03-08", "2027-03-09", "2027-03-15"],
+    "experiments": {"michelson": {"after": ["lenses", "prisms"]}, "lenses": {}, "prisms": {}}
+  }
+  `
+
 // The next two tests find the routes by themselves, and copy these requests.
 fn set_up_pair(name: Str) -> Customer {
   instructor = log_in("fresnel")
-  _ = instructor.put("/term", short_term)
-  _ = enrol(instructor, name, ["monday"])
-  _ = instructor.put("/pairs/{name}/enrolment", `{"weekdays": ["monday", "tuesday"]}`)
+  _ = instructor.put("/term", full_term)
+  enrolment =
+    json.object().put("weekdays", ["monday", "tuesday"]).put("required", ["lenses", "prisms"])
+  new_pair = json.object().put("name", name).put("password", "{name} password")
+  _ = instructor.post("/pairs", new_pair.object("enrolment", enrolment).finish())
+  _ = instructor.put("/pairs/{name}/enrolment", enrolment.finish())
   _ = instructor.put("/benches/lenses", `{"outages": [{"from": "2027-03-09"}]}`)
   _ = instructor.put("/pairs/{name}/done/lenses", "")
   _ = instructor.delete("/pairs/{name}/done/lenses")
@@ -395,7 +457,13 @@ fn set_up_pair(name: Str) -> Customer {
 
 test "each route keeps pairs apart" with scenarios {
   set_time_limit(5m)
-  access_test.run(with_server, set_up_pair, [:shared("GET /term"), :shared("GET /benches")])
+
+  // A date belongs to nobody, though the test first sees it in one pair's options.
+  access_test.run(with_server, set_up_pair, [
+    :shared_input("PUT /pairs/:pair/bookings/:experiment", "date"),
+    :shared("GET /term"),
+    :shared("GET /benches"),
+  ])
 }
 
 test "no sequence of requests breaks a rule" (seed: request_search.Seed) with scenarios {

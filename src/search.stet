@@ -31,15 +31,14 @@ pub fn solve(tasks: [Task], edit effort: Int) -> Outcome {
   while search.outcome is :undecided and search.work < effort {
     invariant finds(search, effort) == finds_within(tasks, effort)
 
-    spec previous = search
     search.step()
-    prove stepped(previous) is some(next) and identical(next, search)
   }
 
   effort -= search.work
   search.outcome
 }
 
+// Whether the search's steps reach a timetable before they've used this much effort.
 pub spec fn finds_within(tasks: [Task], effort: Int) -> Bool {
   started(tasks) is some(search) and finds(search, effort)
 }

@@ -5,7 +5,9 @@
   timetable for *every* unfinished pair, so it does. Until the instructor makes room, the only choice
   that's confirmed is one that leaves nobody stranded.
 - **What becomes of a chosen session whose bench breaks?** It can't go ahead, and it mustn't be moved.
-  So it stays where it is, suspended, and the fallback timetable holds a make-up session.
+  So it stays where it is, suspended, and the fallback timetable holds a make-up session. The pair
+  can't book anything else for that afternoon, but its fallback may use it until the bench is mended,
+  since keeping it empty would strand more pairs.
 - **When is an experiment complete?** Only when the instructor signs it off. A booking that isn't
   signed off by midnight counts as missed, and the pair needs another afternoon until it is.
 - **May the instructor cancel a pair's booking?** Yes, since one booking can hold up the whole course.
@@ -17,8 +19,8 @@
    off, or we're withdrawn.
 3. We're never timetabled for an experiment before its prerequisite, and our upcoming bookings are in
    order.
-4. We never find another pair at our bench, and are never due at two benches at once. Like rule 3,
-   that holds of a booking even while it's suspended, or we're stranded.
+4. We never find another pair at our bench, and are never due at two benches at once. Bookings keep
+   to this and to rule 3 even while they're suspended, or we're stranded.
 5. We're never timetabled at a broken bench, on an afternoon that we don't attend, or in the past.
 6. If we can't finish, the instructor sees that we're stranded.
 7. An alternative that we're offered is confirmed if we choose it before anything else changes.
@@ -30,8 +32,8 @@
 - A fallback session isn't a booking, and any change may move it. A pair that lets too many afternoons
   go by is stranded.
 - A booking is also suspended if its afternoon is dropped from the term, or its pair stops attending
-  then. It keeps its bench and its pair's afternoon, and stands again when the obstacle goes, even if
-  that strands a pair.
+  then. It keeps its bench, and its pair can't book another for that afternoon. It stands again when
+  the obstacle goes, even if that strands a pair.
 - A stranded pair keeps its bookings, and has no fallback.
 - When not everyone fits, pairs whose plans still work come first, then those whose plans were
   disturbed, and then those that had none. Ties go by name. That needn't strand the fewest pairs.

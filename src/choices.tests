@@ -3,7 +3,7 @@ import ./course { Enrolment, Pair }
 import ./draws { one_of }
 import ./model { benches, pair_names }
 import ./repair { Repair, repair }
-import ./samples { march, morning_of, pair_on, two_pairs }
+import ./samples { long_course, march, morning_of, pair_on, two_pairs }
 
 fn pick(course: Course, pair: Name, experiment: Name, day: Int) -> Confirmation {
   choose(course, morning_of(1), Map(), Choice { pair, experiment, date: march(day) })
@@ -29,6 +29,13 @@ test "a choice moves another pair's fallback, but never its booking" {
 test "a choice isn't confirmed if the search gives up" {
   choice = Choice { pair: "ann", experiment: "lenses", date: march(1) }
   expect choose(two_pairs([1, 8, 15, 22]), morning_of(1), Map(), choice, 0) fails Refusal.undecided
+}
+
+test "a pair can get ahead of the others in a term that's half empty" {
+  course = long_course(100)
+  held = repair(course, morning_of(1), Map()).timetable
+  choice = Choice { pair: "pair-99", experiment: "more-15", date: march(each(17, 24, 31)) }
+  expect choose(course, morning_of(1), held, choice).timetable.size == 100
 }
 
 // The rest compares whole terms with the plain model. It needs no server, so it gets through far

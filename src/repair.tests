@@ -1,6 +1,5 @@
-import ./course { Outage, Weekday }
-import ./samples { march, morning_of, pair_on, two_pairs }
-import ./term { Experiment, Term, max_afternoons }
+import ./course { Outage }
+import ./samples { long_course, march, morning_of, pair_on, two_pairs }
 
 fn Repair.reasons(self) -> Text {
   @stranded.map((name, stranding) => "{name}: {stranding.reason.name}").join(", ")
@@ -91,32 +90,22 @@ test "a search that gives up says so" {
   expect repaired.reasons() == "ann: undecided, bo: undecided"
 }
 
-// Ann's pair attends on every afternoon, and has to do 16 basic experiments before any of 16 more.
-fn largest_course() -> Course {
-  var course = Course { term: Term { afternoons: Set(), experiments: Map() } }
-  for day in 0..max_afternoons {
-    course.term.afternoons.add(march(1).plus_days(day) else panic("that's within a year"))
-  }
-
-  basics = Set.of(List.filled_by(16, number => Name("basic-{number}")))
-  for name in basics { course.term.experiments[name] = Experiment {} }
-  for number in 0..16 {
-    course.term.experiments[Name("more-{number}")] = Experiment { after: basics }
-  }
-
-  course.pairs["ann"] = pair_on(Weekday.all)
-  course
-}
-
 test "the reason is right on the largest course too" {
-  var course = largest_course()
-  course.pairs["ann"].bookings["more-0"] = march(1)
-  expect repair(course, morning_of(1), Map()).reasons() == "ann: own_bookings"
+  var course = long_course(1)
+  course.pairs["pair-0"].bookings["more-0"] = march(1)
+  expect repair(course, morning_of(1), Map()).reasons() == "pair-0: own_bookings"
 }
 
 test "a reason isn't guessed if the search for it gives up" {
-  var course = largest_course()
-  if each(true, false) { course.pairs["ann"].bookings["more-0"] = march(1) }
-  stranding = explain(Planner(course, morning_of(1)), "ann", is_undecided: false, effort: 1000)
+  var course = long_course(1)
+  if each(true, false) { course.pairs["pair-0"].bookings["more-0"] = march(1) }
+  stranding = explain(Planner(course, morning_of(1)), "pair-0", is_undecided: false, effort: 1000)
   expect stranding.reason == :undecided
+}
+
+test "nobody is stranded by losing a few afternoons of a term that's half empty" {
+  expect repair_after(long_course(100), _ => {}, morning_of(each(2, 8))).reasons() == ""
+  expect repair_after(long_course(100), course => {
+    course.outages["basic-0"] = [Outage { from: march(1), through: march(7) }]
+  }).reasons() == ""
 }

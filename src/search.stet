@@ -85,11 +85,18 @@ fn Group.work(self) -> Int { 4 + @tasks.size + @order.size }
 
 type Decision { task: Size, day: Day, trail_size: Size }
 
+// A task that has lost its day. The lowest `turn` goes first.
+type Waiting { turn: Int, task: Size }
+
+fn goes_before(one: Waiting, other: Waiting) -> Bool {
+  (one.turn, one.task) < (other.turn, other.task)
+}
+
 // In each round the search bumps until it has no `bumps_left`, and then descends until it has met
 // `patience` dead ends.
 type Round {
   patience: Int = 0,
-  displaced: Deque<Size> = Deque(),
+  displaced: Heap<Waiting> = Heap(),
   bumps_left: Int = 0,
   decisions: List<Decision> = [],
   dead_ends: Int = 0,
@@ -155,13 +162,39 @@ fn Search.drop_conflicting_holds(edit self) {
 const first_patience = 8
 
 fn Search.start_round(edit self, patience: Int) {
-  var displaced = Deque<Size>()
+  @round = Round { patience, bumps_left: 50 * patience }
   for task in 0..@options.size {
-    if @settled_day(task) is none { displaced.push_back(task) }
+    if @settled_day(task) is none { @displace(task) }
   }
 
-  if displaced.is_empty() { @outcome = :found(@timetable()) }
-  @round = Round { patience, bumps_left: 4 * displaced.size + 50 * patience, displaced }
+  if @is_replanning() {
+    for group in 0..@groups.size { @displace_followers(group) }
+    @round.bumps_left += @options.size  // enough for every plan to be made again
+  }
+
+  @round.bumps_left += 4 * @round.displaced.size
+  if @round.displaced.is_empty() { @outcome = :found(@timetable()) }
+}
+
+// Plans are packed into the earliest days, so even in a roomy term a displaced task may have no gap
+// before the tasks that follow it. In the first round, those lose their days too, and the ones that
+// are due soonest are placed first. Later rounds are for crowded terms, and move one at a time.
+fn Search.is_replanning(self) -> Bool { @round.patience == first_patience }
+
+fn Search.displace(edit self, task: Size) {
+  @held[task] = none
+  deadline = @options[task].latest() else panic("a displaced task has options")
+  turn = if @is_replanning() { deadline } else { @work }
+  @round.displaced.push(Waiting { turn, task }, goes_before)
+}
+
+fn Search.displace_followers(edit self, group: Size) {
+  @work += @groups[group].order.size / 2
+  for at in 0..@groups[group].order.size {
+    (earlier, later) = @groups[group].order[at]
+    can_move = @settled_day(later) is not none and @options[later].size() > 1
+    if can_move and @settled_day(earlier) is none { @displace(later) }
+  }
 }
 
 fn Search.step(edit self) {
@@ -174,13 +207,16 @@ fn Search.step(edit self) {
 
 // Gives a displaced task a day, which may displace others.
 fn Search.bump(edit self) {
-  task = @round.displaced.pop_front() else panic("the search ends when no task is displaced")
+  next = @round.displaced.pop(goes_before) else panic("the search ends when no task is displaced")
+  task = next.task
+  [pair, _] = @groups_of[task]
   rivals = @rivals(task)
   day = @least_disruptive_day(task, rivals)
   for rival in rivals {
-    if rival.days.includes(day) and @held[rival.task].take() is not none {
-      @round.displaced.push_back(rival.task)
-    }
+    if not rival.days.includes(day) or @held[rival.task] is none { continue }
+    @displace(rival.task)
+    [their_pair, _] = @groups_of[rival.task]
+    if @is_replanning() and their_pair != pair { @displace_followers(their_pair) }
   }
 
   @held[task] = day

@@ -6,8 +6,9 @@ import server/access_test { Customer }
 import server/request_search
 import server/scenarios { Reply, TestClient, anonymous, kill, start, wait }
 import server/two_worlds
+import ./course { Weekday }
 import ./drawn_term
-import ./samples { log_in }
+import ./samples { log_in, long_course }
 
 const environment: List<Text> = ["INSTRUCTOR_NAME=fresnel", "INSTRUCTOR_PASSWORD=fresnel password"]
 
@@ -231,6 +232,54 @@ test "a pair that's stranded by its own booking can move it" with scenarios {
 
     expect book(ann, "ann", "michelson", 15).status() == 200
     expect ann.get("/pairs/ann").text_at("fallback.lenses") == "2027-03-08"
+  })
+}
+
+test "a pair that gets a plan by cancelling doesn't lose it to a new pair" with scenarios {
+  with_course(instructor => {
+    ann = log_in("ann")
+    expect book(ann, "ann", "michelson", 8).status() == 200
+    postponed = instructor.put("/term", short_term.replace("03-01", "03-22"))
+    expect postponed.text_at("stranded.ann.reason") == "own_bookings"
+
+    expect ann.delete("/pairs/ann/bookings/michelson").status() == 204
+    expect instructor.get("/timetable").json_at("stranded") == `{}`
+    expect enrol(instructor, "al", ["monday"]).json_at("stranded")
+      == `{"al":{"reason":"crowded_out","unavailable":[]}}`
+  })
+}
+
+test "an outage doesn't take a plan that was remade when an afternoon went by" with scenarios {
+  with_course(instructor => {
+    expect instructor.put("/term", short_term.replace("03-02", "03-22")).status() == 200
+    expect book(log_in("ann"), "ann", "lenses", 8).status() == 200
+    expect instructor.get("/pairs/bo").text_at("fallback.lenses") == "2027-03-01"
+
+    wait(6h)
+    timetable = instructor.get("/timetable")
+    expect timetable.text_at("pairs.ann.fallback.michelson") == "2027-03-15"
+    expect timetable.text_at("pairs.bo.fallback.michelson") == "2027-03-22"
+
+    outage = `{"outages": [{"from": "2027-03-15", "through": "2027-03-15"}]}`
+    expect instructor.put("/benches/michelson", outage).json_at("stranded")
+      == `{"ann":{"reason":"crowded_out","unavailable":[]}}`
+  })
+}
+
+test "the largest course still offers every safe date after two quiet weeks" with scenarios {
+  set_time_limit(5m)
+  with_server(() => {
+    (instructor, course) = (log_in("fresnel"), long_course(100))
+    expect instructor.put("/term", json.encode(course.term)).status() == 200
+    for name, _ in course.pairs {
+      expect enrol(instructor, name, Weekday.all.map(day => day.name)).status() == 201
+    }
+
+    // Any afternoon that's left will do, once there have been enough for the 16 basic experiments.
+    wait(24h * 14)
+    options = log_in("pair-0").get("/pairs/pair-0/options/more-0")
+    expect options.int_at("already_stranded") == 0
+    expect options.int_at("safe_dates.size") == 256 - 14 - 16
   })
 }
 

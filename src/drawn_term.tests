@@ -17,7 +17,8 @@ type Play {
   instructor: TestClient,
   clients: Map<Name, TestClient> = Map(),
   course: Course = Course { term: Term { afternoons: Set(), experiments: Map() } },
-  held: Timetable = Map(),  // what the server last saved
+  shown: Timetable = Map(),  // what the pairs were last shown
+  held: Timetable = Map(),   // what they were shown after the last change
   seen: List<Text> = [],
 }
 
@@ -25,14 +26,35 @@ type Play {
 pub fn play(seed: u64) -> List<Text> {
   var run = Play { rng: random.new(seed), instructor: log_in("fresnel") }
   run.set_term()
-  for name in pair_names { run.enrol(name) }
+  for name in pair_names { run.enrol(name, draws.enrolment(edit run.rng)) }
   for _ in 0..30 { run.take_a_step() }
   run.seen
 }
 
+// Here the pairs all want the same afternoons, and a day goes by between changes. So a change often
+// decides who is crowded out, just after the plans have been remade.
+pub fn play_against_the_clock(seed: u64) {
+  var run = Play { rng: random.new(seed), instructor: log_in("fresnel") }
+  run.set_term()
+  for name in pair_names { run.enrol(name, Enrolment { weekdays: Set.of(Weekday.all) }) }
+  for _ in 0..7 {
+    run.pass_time(24h)
+    if run.rng.choice(run.course.term.experiments.keys()) is some(bench) and run.rng.chance(0.5) {
+      run.set_outages(bench)
+    } else {
+      run.take_a_step()
+    }
+  }
+}
+
+fn Play.pass_time(edit self, duration: Duration) {
+  wait(duration)
+  @compare_timetable()
+}
+
 fn Play.take_a_step(edit self) {
   (pair, experiment) = (one_of(edit @rng, pair_names), one_of(edit @rng, benches))
-  if not @course.pairs.has(pair) { return @enrol(pair) }
+  if not @course.pairs.has(pair) { return @enrol(pair, draws.enrolment(edit @rng)) }
   if not @course.term.experiments.has(experiment) { return @set_term() }
 
   match @rng.below(24) {
@@ -43,10 +65,7 @@ fn Play.take_a_step(edit self) {
     17..=18 => @set_enrolment(pair)
     19 => @set_term()
     20 => @withdraw(pair)
-    else => {
-      wait(12h)
-      _ = @compare_timetable()
-    }
+    else => @pass_time(12h)
   }
 }
 
@@ -86,13 +105,13 @@ fn Play.book(edit self, pair: Name, experiment: Name) {
     is_move = @course.pairs[pair].bookings.has(experiment)
     @seen.push(if is_move { "choice saved: moved" } else { "choice saved: booked" })
     @course.pairs[pair].bookings[experiment] = date
-    @held = @compare_timetable()
+    @compare_after_change()
   } else {
     expect reply.status() == 409 and reply.json_at("alternatives") == options
     code = reply.text_at("error")
     expect model.objections(@course, @now(), Choice { pair, experiment, date }).has(code)
     @seen.push("choice refused: {code}")
-    _ = @compare_timetable()
+    @compare_timetable()
   }
 }
 
@@ -108,9 +127,10 @@ fn Play.cancel(edit self, pair: Name, experiment: Name) {
     expect reply.status() == 204
     @course.pairs[pair].bookings.swap_remove(experiment)
     @seen.push("choice saved: cancelled")
+    return @compare_after_change()
   }
 
-  _ = @compare_timetable()
+  @compare_timetable()
 }
 
 fn Play.set_term(edit self) {
@@ -127,8 +147,7 @@ fn Play.set_outages(edit self, bench: Name) {
   @settle("outages", reply, course => course.outages[bench] = outages)
 }
 
-fn Play.enrol(edit self, name: Name) {
-  enrolment = draws.enrolment(edit @rng)
+fn Play.enrol(edit self, name: Name, enrolment: Enrolment) {
   pair = json.object().put("name", name).put("password", "{name} password")
   reply = @instructor.post("/pairs", pair.put("enrolment", enrolment).finish())
   if reply.status() == 201 { @clients[name] = log_in(name) }
@@ -168,15 +187,15 @@ fn Play.settle(edit self, what: Str, reply: Reply, change: fn(edit Course), stat
   if changed.pairs.all((_, pair) => model.contradictions(changed.term, now, pair).is_empty()) {
     expect reply.status() == status
     @course = changed
-    expect strandings_in(reply) == model.strandings(@course, now, @held)
+    expect strandings_in(reply) == model.strandings(@course, now, @shown)
     @seen.push("change saved: {what}")
-    @held = @compare_timetable()
+    @compare_after_change()
   } else {
     expect reply.status() == 409
     (code, name) = (reply.text_at("error"), Name(reply.text_at("pair")))
     expect model.contradictions(changed.term, now, changed.pairs[name]).has(code)
     @seen.push("change refused: {code}")
-    _ = @compare_timetable()
+    @compare_timetable()
   }
 }
 
@@ -197,8 +216,15 @@ data ShownPair is Json {
   stranded: Stranding?,
 }
 
-// Compares all that the instructor is shown with the model, and returns the fallback timetable.
-fn Play.compare_timetable(edit self) -> Timetable {
+// A change ranks the pairs by the plans that they were shown just before it, saved or not.
+fn Play.compare_after_change(edit self) {
+  @held = @shown
+  @compare_timetable()
+  @held = @shown
+}
+
+// Compares all that the instructor is shown with the model.
+fn Play.compare_timetable(edit self) {
   (reply, now) = (@instructor.get("/timetable"), @now())
   stranded = model.strandings(@course, now, @held)
   expect strandings_in(reply) == stranded
@@ -228,5 +254,5 @@ fn Play.compare_timetable(edit self) -> Timetable {
   }
 
   expect model.is_timetable(@course, now, plans)
-  plans
+  @shown = plans
 }

@@ -413,6 +413,13 @@ test "through drawn terms, every reply agrees with the model" with scenarios {
   }
 }
 
+test "as days go by, a change ranks pairs by the plans that they were shown" with scenarios {
+  set_time_limit(5m)
+  for seed in 0..100 {
+    with_server(() => drawn_term.play_against_the_clock(u64(seed)))
+  }
+}
+
 test "a pair can't tell what's been booked on afternoons that it doesn't attend" with scenarios {
   set_time_limit(5m)
   two_worlds.run(with_server, worlds => {

@@ -156,7 +156,7 @@ pub fn is_timetable(course: Course, now: Now, plans: Timetable) -> Bool {
   can_place(course.term, planned)
 }
 
-// Who is stranded and why, where `held` is the timetable that was last saved.
+// Who is stranded and why, where `held` has the plans that the pairs had before.
 pub fn strandings(course: Course, now: Now, held: Timetable) -> Map<Name, Stranding> {
   in_turn = course.pairs.keys().sorted_by(name => {
     plan = held.get(name) else return (2, name)

@@ -38,6 +38,8 @@
 - When not everyone fits, pairs whose plans still work come first, then those whose plans were
   disturbed, and then those that had none. Ties go by name. That needn't strand the fewest pairs.
   Having less to do, as after a sign-off, doesn't disturb a plan.
+  A change goes by the plans that pairs are shown just before it. When only time has passed, the
+  plans that count are those of the last change.
 - The instructor's change is saved even if it strands a pair. It gets 409 if it contradicts a pair's
   record, as by dropping an experiment that's booked, or putting bookings or sign-offs out of order.
 - Upcoming bookings stay in order along a whole chain of prerequisites, even if they're suspended, or

@@ -8,7 +8,6 @@ import ./access
 import ./changes
 import ./choices { Choice, Confirmation, Refusal }
 import ./course { Obstacle }
-import ./repair { repair }
 import ./state { State, database }
 import ./term { Name, Now }
 
@@ -36,10 +35,10 @@ fn options(state: State, now: Now, pair: Name, experiment: Name) -> Options {
     decide(state, now, Choice { pair, experiment, date }) never fails
   }
 
-  (course, held) = (state.course(), state.held())
+  repaired = state.repaired(now)
   Options {
-    safe_dates: choices.safe_dates(course, now, held, pair, experiment),
-    already_stranded: repair(course, now, held).stranded.size,
+    safe_dates: choices.safe_dates(state.course(), now, repaired.timetable, pair, experiment),
+    already_stranded: repaired.stranded.size,
   }
 }
 
@@ -71,7 +70,7 @@ fn book(
 }
 
 fn decide(state: State, now: Now, choice: Choice) -> Confirmation {
-  choices.choose(state.course(), now, state.held(), choice)
+  choices.choose(state.course(), now, state.repaired(now).timetable, choice)
 }
 
 fn confirm(edit state: State, now: Now, choice: Choice) {
@@ -100,7 +99,6 @@ fn explain(obstacle: Obstacle) -> error.Sentence {
   }
 }
 
-// The held timetable still works without the booking, so it needs no repair.
 fn cancel(caller: SignedIn<Text>, request: Request, pair: Name, experiment: Name) -> Response {
   database.write(request, caller, (state, tx) => {
     var record = access.visible_pair(state, pair, tx.user_id, tx.role)
@@ -111,7 +109,7 @@ fn cancel(caller: SignedIn<Text>, request: Request, pair: Name, experiment: Name
     is_under_way = state.course().stands(now, record, experiment, date) and not now.is_before(date)
     if is_under_way and not access.is_instructor(tx.role) { fail error_for(:too_late) }
 
-    state.pairs.put(pair, record)
+    _ = state.revise(tx.now, revised => revised.pairs.put(pair, record))
     http.empty(204)
   })
 }

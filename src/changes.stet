@@ -1,34 +1,44 @@
-// What follows each of the instructor's changes to the course.
+// What the instructor's changes to the course have in common.
 import error
 import json { Json }
 import server/http { Request, Response }
 import server/saved_state { Tx }
 import ./course { Contradiction }
-import ./repair { Stranding, repair }
+import ./repair { Stranding }
 import ./state { State }
 import ./term { Name }
 
 data Contradicted is Json { error: Text, message: Text, pair: Text }
 data Settled is Json { stranded: Map<Name, Stranding> }
 
-// Call this last in a change, and return its response. It repairs the timetable and says who is
-// stranded. If the change contradicts a pair's record, it fails, which discards the change.
-pub fn settle(edit state: State, tx: Tx, status: http.Success = 200) -> Response {
-  claim if succeeds { state.is_in_order(state.term.local_time(tx.now)) }
+// Makes the change, repairs the timetable and says who is stranded. If the change contradicts a
+// pair's record, it fails, which discards the change.
+pub inline fn make(
+  edit state: State,
+  tx: Tx,
+  status: http.Success,
+  change: fn(edit State),
+) -> Response {
+  stranded = state.revise(tx.now, revised => {
+    change(edit revised)
+    check_records(revised, tx.now)
+  })
 
-  (course, now) = (state.course(), state.term.local_time(tx.now))
+  http.json_of(status, Settled { stranded })
+}
+
+fn check_records(state: State, moment: Moment) {
+  claim if succeeds { state.is_in_order(state.term.local_time(moment)) }
+
+  (course, now) = (state.course(), state.term.local_time(moment))
   for name, pair in course.pairs {
     found = pair.contradiction(course.term, now) else continue
     conflict = error.conflict(explain(found), code: "{found}")
     fail error.with_attachment(conflict, "pair", copy name.bytes)
   }
-
-  repaired = repair(course, now, state.held())
-  state.hold(repaired.timetable)
-  http.json_of(status, Settled { stranded: repaired.stranded })
 }
 
-// Responds to a failure of `settle` with the name of the pair whose record is in the way.
+// Responds to a failure of `make` with the name of the pair whose record is in the way.
 pub fn name_the_pair(_: Request, failure: error.Error) -> Response {
   [("pair", name)] = failure.attachments() else fail failure
   pair = name.utf8_lossy()

@@ -29,8 +29,8 @@ fn enrol(caller: Staff<Text>, request: Request, new: NewPair) -> Response {
     }
 
     member = members.add_account(edit tx, new.name, password, database)
-    state.pairs.insert(new.name, Pair { account: member.id, enrolment: new.enrolment })
-    changes.settle(edit state, tx, 201)
+    record = Pair { account: member.id, enrolment: new.enrolment }
+    changes.make(edit state, tx, 201, revised => revised.pairs.insert(new.name, record))
   })
 }
 
@@ -41,8 +41,8 @@ fn set_enrolment(
   enrolment: Enrolment,
 ) -> Response {
   database.write(request, caller, (state, tx) => {
-    state.pairs.put(pair, Pair { ..error.found(state.pairs.get(pair)), enrolment })
-    changes.settle(edit state, tx)
+    record = Pair { ..error.found(state.pairs.get(pair)), enrolment }
+    changes.make(edit state, tx, 200, revised => revised.pairs.put(pair, record))
   })
 }
 
@@ -50,8 +50,7 @@ fn withdraw(caller: Staff<Text>, request: Request, pair: Name) -> Response {
   database.write(request, caller, (state, tx) => {
     record = error.found(state.pairs.get(pair))
     members.remove_account(edit tx, record.account, members.as_staff(caller), database)
-    state.pairs.remove(pair)
-    changes.settle(edit state, tx)
+    changes.make(edit state, tx, 200, revised => revised.pairs.remove(pair))
   })
 }
 
@@ -60,8 +59,7 @@ fn sign_off(caller: Staff<Text>, request: Request, pair: Name, experiment: Name)
     var record = error.found(state.pairs.get(pair))
     _ = error.found(state.term.experiments.get(experiment))
     record.sign_off(experiment)
-    state.pairs.put(pair, record)
-    changes.settle(edit state, tx)
+    changes.make(edit state, tx, 200, revised => revised.pairs.put(pair, record))
   })
 }
 
@@ -69,7 +67,6 @@ fn undo_sign_off(caller: Staff<Text>, request: Request, pair: Name, experiment: 
   database.write(request, caller, (state, tx) => {
     var record = error.found(state.pairs.get(pair))
     if not record.done.swap_remove(experiment) { fail error.not_found() }
-    state.pairs.put(pair, record)
-    changes.settle(edit state, tx)
+    changes.make(edit state, tx, 200, revised => revised.pairs.put(pair, record))
   })
 }

@@ -3,6 +3,7 @@ import server/saved_state { Tx }
 import server/store
 import ./course { Course, Outages, Pair, Sessions }
 import ./promises
+import ./repair { Repair, Stranding, repair }
 import ./term { Name, Now, Term }
 import ./timetable { Timetable, passes_check }
 
@@ -30,7 +31,25 @@ pub fn State.course(self) -> Course {
 }
 
 // The fallback timetable as of the last change. Some of its afternoons may have gone by since.
-pub fn State.held(self) -> Timetable { @plans.all().to_map() }
+fn State.held(self) -> Timetable { @plans.all().to_map() }
+
+// The timetable that pairs are shown at this time, and who is stranded. Every route starts from
+// this.
+pub inline fn State.repaired(self, now: Now) -> Repair { repair(@course(), now, @held()) }
+
+// Edits the course and repairs the timetable, and returns who is then stranded. It first catches up
+// with the time, so that pairs are ranked by the plans that they've been shown.
+pub inline fn State.revise<E>(
+  edit self,
+  moment: Moment,
+  change: fn(edit State) fails E,
+) -> Map<Name, Stranding> {
+  @hold(@repaired(@term.local_time(moment)).timetable)
+  change(edit self)
+  repaired = @repaired(@term.local_time(moment))
+  @hold(repaired.timetable)
+  repaired.stranded
+}
 
 pub fn State.hold(edit self, timetable: Timetable) {
   for name in @plans.all().keys() {

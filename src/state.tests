@@ -1,6 +1,5 @@
 // These break each rule in `State.rules` on purpose, which the routes never do.
 import ./course { Outage }
-import ./repair { repair }
 import ./samples { march, morning_of, two_pairs }
 
 // Returns the rule that this edit breaks, in a course where Ann's pair has booked lenses.
@@ -19,7 +18,7 @@ fn broken_rule(account: Str, change: fn(edit State)) -> Text? {
 
 fn book_lenses(edit state: State, name: Name, day: Int) {
   expect state.pairs.update(name, pair => pair.bookings["lenses"] = march(day))
-  state.hold(repair(state.course(), morning_of(1), state.held()).timetable)
+  state.hold(state.repaired(morning_of(1)).timetable)
 }
 
 fn cancel_bookings(edit state: State, name: Name) {

@@ -27,12 +27,12 @@ fn set_term(caller: Staff<Text>, request: Request, term: Term) -> Response {
   if term.fault() is some(fault) { fail error.bad_request(explain(fault), code: "{fault}") }
 
   database.write(request, caller, (state, tx) => {
-    state.term = term
-    for bench in state.outages.all().keys() {
-      if not term.experiments.has(bench) { state.outages.remove(bench) }
-    }
-
-    changes.settle(edit state, tx)
+    changes.make(edit state, tx, 200, revised => {
+      revised.term = term
+      for bench in revised.outages.all().keys() {
+        if not term.experiments.has(bench) { revised.outages.remove(bench) }
+      }
+    })
   })
 }
 
@@ -58,7 +58,6 @@ fn show_benches(_: SignedIn<Text>, request: Request) -> Map<Name, Bench> {
 fn set_bench(caller: Staff<Text>, request: Request, experiment: Name, bench: Bench) -> Response {
   database.write(request, caller, (state, tx) => {
     _ = error.found(state.term.experiments.get(experiment))
-    state.outages.put(experiment, bench.outages)
-    changes.settle(edit state, tx)
+    changes.make(edit state, tx, 200, revised => revised.outages.put(experiment, bench.outages))
   })
 }

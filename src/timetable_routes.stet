@@ -7,7 +7,7 @@ import server/verbs { Verbs }
 import ./access
 import ./course { Course, Enrolment, Pair, Sessions }
 import ./promises
-import ./repair { Repair, Stranding, repair }
+import ./repair { Repair, Stranding }
 import ./state { database }
 import ./term { Name, Now }
 
@@ -41,7 +41,7 @@ fn show_timetable(_: Staff<Text>, request: Request) -> TimetableView {
   moment = Clock.now()
   database.read(request, state => {
     (course, now) = (state.course(), state.term.local_time(moment))
-    repaired = repair(course, now, state.held())
+    repaired = state.repaired(now)
     pairs = Map.of(course.pairs.keys(), name => (name, pair_view(course, now, repaired, name)))
     TimetableView { stranded: repaired.stranded, pairs }
   })
@@ -52,7 +52,7 @@ fn show_pair(caller: SignedIn<Text>, request: Request, pair: Name) -> PairView {
   database.read(request, state => {
     _ = access.visible_pair(state, pair, caller.id, caller.role)
     (course, now) = (state.course(), state.term.local_time(moment))
-    pair_view(course, now, repair(course, now, state.held()), pair)
+    pair_view(course, now, state.repaired(now), pair)
   })
 }
 

@@ -26,6 +26,7 @@ pub const database = saved_state.Database<State>.new()
 pub fn State.course(self) -> Course {
   claim identical(result.term, @term)
   claim every name: Name { identical(result.pairs.get(name), @pairs.row(name)) }
+  claim every bench: Name { identical(result.outages.get(bench), @outages.row(bench)) }
 
   Course { term: @term, pairs: @pairs.all().to_map(), outages: @outages.all().to_map() }
 }

@@ -7,11 +7,16 @@
 - **What becomes of a chosen session whose bench breaks?** It can't go ahead, and it mustn't be moved.
   So it stays where it is, suspended, and the fallback timetable holds a make-up session. The pair
   can't book anything else for that afternoon, but its fallback may use it until the bench is mended,
-  since keeping it empty would strand more pairs.
+  since keeping it empty would strand more pairs. So a pair can be offered no date for a session that's
+  in its fallback, until it moves or cancels the suspended booking.
 - **When is an experiment complete?** Only when the instructor signs it off. A booking that isn't
   signed off by midnight counts as missed, and the pair needs another afternoon until it is.
 - **May the instructor cancel a pair's booking?** Yes, since one booking can hold up the whole course.
   They can't make or move one.
+- **May a pair move a session that has started?** Yes, to a safe date. But it can then cancel the new
+  booking, which gets round the rule against cancelling, and leaves no missed session on its record.
+- **Should a pair's searches be rationed?** They aren't. If dozens of slow requests for options arrive
+  at once, from one pair or from many, some wait 30 seconds and get 503 or 504.
 
 ## Rules that must always hold
 1. Our choice is confirmed only when there's a timetable in which every unfinished pair finishes.
@@ -39,7 +44,8 @@
   disturbed, and then those that had none. Ties go by name. That needn't strand the fewest pairs.
   Having less to do, as after a sign-off, doesn't disturb a plan.
   A change goes by the plans that pairs are shown just before it. When only time has passed, the
-  plans that count are those of the last change.
+  plans that count are those of the last change. A pair that was stranded for want of a sign-off
+  counts as having no plan when it gets one.
 - The instructor's change is saved even if it strands a pair. It gets 409 if it contradicts a pair's
   record, as by dropping an experiment that's booked, or putting bookings or sign-offs out of order.
 - Upcoming bookings stay in order along a whole chain of prerequisites, even if they're suspended, or

@@ -2,11 +2,12 @@
 // morning of Monday 2027-03-01.
 import json
 import tasks
+import time { Date }
 import server/access_test { Customer }
 import server/request_search
 import server/scenarios { Reply, TestClient, anonymous, kill, start, wait }
 import server/two_worlds
-import ./course { Weekday }
+import ./course { Outage, Weekday }
 import ./drawn_term
 import ./samples { log_in, long_course }
 
@@ -319,6 +320,132 @@ test "a suspended booking stays after its prerequisite's prerequisite" with scen
     expect instructor.put("/benches/c", outage).json_at("stranded") == `{}`
     refused = book(ann, "ann", "a", 22)
     expect refused.status() == 409 and refused.text_at("error") == "out_of_order"
+  })
+}
+
+// A day of March 2032, which also begins on a Monday.
+fn in_2032(day: Int) -> Date { Date.of(2032, 3, day) else panic("March has that day") }
+
+// Ann's pair has a term of Mondays to itself. `scene` gets the instructor and the pair.
+fn with_ann_alone(mondays: Size, experiments: Str, scene: fn(TestClient, TestClient)) {
+  with_server(() => {
+    instructor = log_in("fresnel")
+    afternoons =
+      List.filled_by(mondays, week => in_2032(1).plus_days(7 * week) else panic("that's in 2032"))
+    term = `{"afternoons": ` + json.encode(afternoons) + `, "experiments": ` + experiments + "}"
+    expect instructor.put("/term", term).status() == 200
+    expect enrol(instructor, "ann", ["monday"]).status() == 201
+    scene(instructor, log_in("ann"))
+  })
+}
+
+fn ann_books(ann: TestClient, experiment: Str, day: Int) -> Reply {
+  ann.put("/pairs/ann/bookings/{experiment}", json.object().put("date", in_2032(day)).finish())
+}
+
+fn break_bench(instructor: TestClient, bench: Str, first_day: Int, last_day: Int) {
+  outages = [Outage { from: in_2032(first_day), through: in_2032(last_day) }]
+  body = json.object().put("outages", outages).finish()
+  expect instructor.put("/benches/{bench}", body).status() == 200
+}
+
+fn anns_options(client: TestClient, experiment: Str) -> Text {
+  client.get("/pairs/ann/options/{experiment}").body
+}
+
+// The options, when nobody is stranded.
+fn offer(safe_days: [Int], move_first: [Str]) -> Text {
+  json.object()
+    .put("safe_dates", safe_days.map(in_2032))
+    .put("already_stranded", 0)
+    .put("move_first", move_first)
+    .finish()
+}
+
+test "a pair is told of a suspended booking on its fallback's afternoon" with scenarios {
+  with_ann_alone(2, `{"a": {}, "b": {}}`, (instructor, ann) => {
+    expect ann_books(ann, "a", 1).status() == 200
+    break_bench(instructor, "a", 1, 1)
+
+    barred = `{"safe_dates":[],"already_stranded":0,"move_first":["a"]}`
+    expect anns_options(ann, "b") == barred and anns_options(instructor, "b") == barred
+    refused = ann_books(ann, "b", 1)
+    expect refused.status() == 409 and refused.text_at("error") == "pair_busy"
+    expect refused.json_at("alternatives") == barred
+    expect anns_options(ann, "a") == offer([8], [])
+
+    expect ann_books(ann, "a", 8).status() == 200
+    expect anns_options(ann, "b") == offer([1], [])
+    expect ann_books(ann, "b", 1).status() == 200
+  })
+}
+
+test "a pair is told of a booking that's too early, along a whole chain" with scenarios {
+  with_ann_alone(
+    7,
+    `{"a": {}, "b": {"after": ["a"]}, "c": {"after": ["b"]}}`,
+    (instructor, ann) => {
+      expect ann_books(ann, "c", 15).status() == 200
+      break_bench(instructor, "c", 15, 15)
+      break_bench(instructor, "a", 1, 15)
+
+      for experiment in ["a", "b"] { expect anns_options(ann, experiment) == offer([], ["c"]) }
+      refused = ann_books(ann, "a", 22)
+      expect refused.status() == 409 and refused.text_at("error") == "out_of_order"
+      expect refused.json_at("alternatives") == offer([], ["c"])
+
+      expect ann.delete("/pairs/ann/bookings/c").status() == 204
+      expect anns_options(ann, "a") == offer([22, 29], [])
+    },
+  )
+}
+
+test "a pair is told of every booking that's in the way" with scenarios {
+  with_ann_alone(
+    6,
+    `{"a": {}, "b": {"after": ["a"]}, "c": {"after": ["a"]}}`,
+    (instructor, ann) => {
+      expect ann_books(ann, "c", 15).status() == 200
+      expect ann_books(ann, "b", 8).status() == 200
+      break_bench(instructor, "b", 8, 8)
+      break_bench(instructor, "c", 15, 15)
+      break_bench(instructor, "a", 1, 15)
+
+      expect anns_options(ann, "a") == offer([], ["b", "c"])
+      expect ann.delete("/pairs/ann/bookings/b").status() == 204
+      expect anns_options(ann, "a") == offer([], ["c"])
+      expect ann.delete("/pairs/ann/bookings/c").status() == 204
+      expect anns_options(ann, "a") == offer([22], [])
+    },
+  )
+}
+
+test "a pair is told of a prerequisite's booking that's in the way" with scenarios {
+  with_ann_alone(3, `{"a": {}, "b": {"after": ["a"]}}`, (instructor, ann) => {
+    expect ann_books(ann, "a", 8).status() == 200
+    break_bench(instructor, "a", 8, 15)
+    break_bench(instructor, "b", 15, 15)
+
+    expect anns_options(ann, "b") == offer([], ["a"])
+    expect ann_books(ann, "a", 1).status() == 200
+    expect anns_options(ann, "b") == offer([8], [])
+  })
+}
+
+test "a suspended booking that isn't in the way isn't named" with scenarios {
+  with_ann_alone(3, `{"a": {}, "b": {}}`, (instructor, ann) => {
+    expect ann_books(ann, "a", 1).status() == 200
+    expect ann_books(ann, "b", 8).status() == 200
+    break_bench(instructor, "a", 1, 1)
+    expect anns_options(ann, "b") == offer([8, 15], [])
+  })
+}
+
+test "a stranded pair has no fallback for a booking to be in the way of" with scenarios {
+  with_ann_alone(2, `{"a": {}, "b": {}}`, (instructor, ann) => {
+    expect ann_books(ann, "a", 1).status() == 200
+    break_bench(instructor, "a", 1, 8)
+    expect anns_options(ann, "b") == `{"safe_dates":[],"already_stranded":1,"move_first":[]}`
   })
 }
 

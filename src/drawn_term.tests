@@ -4,7 +4,7 @@ import random
 import time { Date, TimeOfDay }
 import server/scenarios { Reply, TestClient, wait }
 import ./choices { Choice }
-import ./course { Course, Enrolment, Outage, Pair, Sessions, Weekday }
+import ./course { Course, Enrolment, Outage, Outages, Pair, Sessions, Weekday }
 import ./draws { dates, one_of, zones }
 import ./model { benches, pair_names }
 import ./repair { Stranding }
@@ -25,7 +25,7 @@ type Play {
 // Returns a word for each thing that happened, so that a test can see what was tried.
 pub fn play(seed: u64) -> List<Text> {
   var run = Play { rng: random.new(seed), instructor: log_in("fresnel") }
-  run.set_term()
+  run.set_term(draws.term(edit run.rng))
   for name in pair_names { run.enrol(name, draws.enrolment(edit run.rng)) }
   for _ in 0..30 { run.take_a_step() }
   run.seen
@@ -35,16 +35,44 @@ pub fn play(seed: u64) -> List<Text> {
 // decides who is crowded out, just after the plans have been remade.
 pub fn play_against_the_clock(seed: u64) {
   var run = Play { rng: random.new(seed), instructor: log_in("fresnel") }
-  run.set_term()
+  run.set_term(draws.term(edit run.rng))
   for name in pair_names { run.enrol(name, Enrolment { weekdays: Set.of(Weekday.all) }) }
   for _ in 0..7 {
     run.pass_time(24h)
     if run.rng.choice(run.course.term.experiments.keys()) is some(bench) and run.rng.chance(0.5) {
-      run.set_outages(bench)
+      run.set_outages(bench, draws.outages(edit run.rng))
     } else {
       run.take_a_step()
     }
   }
+}
+
+// Here bookings are suspended on purpose, since that's how one gets in the way of a fallback.
+pub fn play_with_suspensions(seed: u64) -> List<Text> {
+  var run = Play { rng: random.new(seed), instructor: log_in("fresnel") }
+  run.set_term(draws.term(edit run.rng))
+  for name in pair_names.first_items(run.rng.between(1, 3)) {
+    run.enrol(name, Enrolment { weekdays: Set.of(Weekday.all) })
+  }
+
+  for _ in 0..3 {
+    pair = run.rng.choice(run.course.pairs.keys()) else break
+    experiments = run.course.term.experiments.keys()
+    for experiment in experiments {
+      if run.rng.chance(0.7) { run.book(pair, experiment) }
+    }
+
+    for experiment in experiments {
+      if run.rng.chance(0.7) { run.suspend(pair, experiment) }
+    }
+
+    if run.rng.chance(0.3) { run.pass_time(one_of(edit run.rng, [6h, 24h])) }
+    for experiment in experiments { _ = run.compare_options(pair, experiment) }
+    for experiment in experiments { run.book_the_fallback(pair, experiment) }
+    run.take_a_step()
+  }
+
+  run.seen
 }
 
 fn Play.pass_time(edit self, duration: Duration) {
@@ -55,15 +83,15 @@ fn Play.pass_time(edit self, duration: Duration) {
 fn Play.take_a_step(edit self) {
   (pair, experiment) = (one_of(edit @rng, pair_names), one_of(edit @rng, benches))
   if not @course.pairs.has(pair) { return @enrol(pair, draws.enrolment(edit @rng)) }
-  if not @course.term.experiments.has(experiment) { return @set_term() }
+  if not @course.term.experiments.has(experiment) { return @set_term(draws.term(edit @rng)) }
 
   match @rng.below(24) {
     0..=9 => @book(pair, experiment)
     10..=11 => @cancel(pair, @rng.choice(@course.pairs[pair].bookings.keys()) else experiment)
-    12..=14 => @set_outages(experiment)
+    12..=14 => @set_outages(experiment, draws.outages(edit @rng))
     15..=16 => @toggle_sign_off(pair, experiment)
-    17..=18 => @set_enrolment(pair)
-    19 => @set_term()
+    17..=18 => @set_enrolment(pair, draws.enrolment(edit @rng))
+    19 => @set_term(draws.term(edit @rng))
     20 => @withdraw(pair)
     else => @pass_time(12h)
   }
@@ -78,14 +106,65 @@ fn now_in(term: Term) -> Now {
 
 fn Play.now(self) -> Now { now_in(@course.term) }
 
-fn Play.book(edit self, pair: Name, experiment: Name) {
-  safe = dates.filter(date => {
-    model.objections(@course, @now(), Choice { pair, experiment, date }).is_empty()
-  })
+data ShownOptions is Json { safe_dates: List<Date>, already_stranded: Int, move_first: List<Name> }
 
-  already_stranded = model.strandings(@course, @now(), @held).size
-  options = json.object().put("safe_dates", safe).put("already_stranded", already_stranded).finish()
-  expect @clients[pair].get("/pairs/{pair}/options/{experiment}").body == options
+// Compares the options that the pair and the instructor are shown with the model.
+fn Play.compare_options(self, pair: Name, experiment: Name) -> ShownOptions {
+  now = @now()
+  options = ShownOptions {
+    safe_dates: dates.filter(date => {
+      model.objections(@course, now, Choice { pair, experiment, date }).is_empty()
+    }),
+    already_stranded: model.strandings(@course, now, @held).size,
+    move_first: match @shown.get(pair)?.get(experiment) {
+      some(date) => model.bookings_in_the_way(@course, now, Choice { pair, experiment, date })
+      none => []
+    },
+  }
+
+  path = "/pairs/{pair}/options/{experiment}"
+  expect @clients[pair].get(path).body == json.encode(options)
+  expect @instructor.get(path).body == json.encode(options)
+  options
+}
+
+fn Play.choose(self, pair: Name, experiment: Name, date: Date) -> Reply {
+  body = json.object().put("date", date).finish()
+  @clients[pair].put("/pairs/{pair}/bookings/{experiment}", body)
+}
+
+// Does as a pair would, going by the replies alone: cancels what it's told is in the way, and books
+// the session in its fallback. That has to work, and no cancellation may be needless.
+fn Play.book_the_fallback(edit self, pair: Name, experiment: Name) {
+  date = @shown.get(pair)?.get(experiment) else return
+  options = json.decode<ShownOptions>(@clients[pair].get("/pairs/{pair}/options/{experiment}").body)
+  if options.already_stranded > 0 or not @now().is_before(date) { return }
+  expect options.safe_dates.has(date) == options.move_first.is_empty()
+  if options.move_first.is_empty() { return }
+
+  var in_the_way = options.move_first
+  @rng.shuffle(edit in_the_way)
+  @seen.push("bookings named: {in_the_way.size}")
+  for other in in_the_way {
+    expect @choose(pair, experiment, date).status() == 409
+    record = @clients[pair].get("/pairs/{pair}")
+    @seen.push("suspended by: {record.text_at("bookings.{other}.status")}")
+    days_later = @course.pairs[pair].bookings[other].day - date.day
+    @seen.push("side of the fallback: {days_later.sign()}")
+
+    expect @clients[pair].delete("/pairs/{pair}/bookings/{other}").status() == 204
+    @course.pairs[pair].bookings.swap_remove(other)
+    @compare_after_change()
+  }
+
+  expect @choose(pair, experiment, date).status() == 200
+  @course.pairs[pair].bookings[experiment] = date
+  @compare_after_change()
+}
+
+fn Play.book(edit self, pair: Name, experiment: Name) {
+  options = @compare_options(pair, experiment)
+  safe = options.safe_dates
 
   // A date that somebody has booked is the likeliest to be refused for a rare reason.
   booked = @course.pairs.values().flat_map(other => other.bookings.values())
@@ -98,8 +177,7 @@ fn Play.book(edit self, pair: Name, experiment: Name) {
   }
 
   date = @rng.choice(likely) else one_of(edit @rng, dates)
-  body = json.object().put("date", date).finish()
-  reply = @clients[pair].put("/pairs/{pair}/bookings/{experiment}", body)
+  reply = @choose(pair, experiment, date)
   if safe.has(date) {
     expect reply.status() == 200 and reply.text_at("date") == "{date}"
     is_move = @course.pairs[pair].bookings.has(experiment)
@@ -107,7 +185,7 @@ fn Play.book(edit self, pair: Name, experiment: Name) {
     @course.pairs[pair].bookings[experiment] = date
     @compare_after_change()
   } else {
-    expect reply.status() == 409 and reply.json_at("alternatives") == options
+    expect reply.status() == 409 and reply.json_at("alternatives") == json.encode(options)
     code = reply.text_at("error")
     expect model.objections(@course, @now(), Choice { pair, experiment, date }).has(code)
     @seen.push("choice refused: {code}")
@@ -133,16 +211,30 @@ fn Play.cancel(edit self, pair: Name, experiment: Name) {
   @compare_timetable()
 }
 
-fn Play.set_term(edit self) {
-  term = draws.term(edit @rng)
+// Has the instructor suspend the pair's booking for this experiment, in any of the three ways.
+fn Play.suspend(edit self, pair: Name, experiment: Name) {
+  date = @course.pairs[pair].bookings.get(experiment) else return
+  match @rng.below(4) {
+    0 => @set_term(Term {
+      ..@course.term,
+      afternoons: @course.term.afternoons.difference(Set.of([date])),
+    })
+    1 => @set_enrolment(pair, Enrolment { ..@course.pairs[pair].enrolment, absent: Set.of([date]) })
+    else => {
+      (first, last) = (@rng.between(1, date.day), date.day + @rng.below(3))
+      @set_outages(experiment, [Outage { from: march(first), through: march(last) }])
+    }
+  }
+}
+
+fn Play.set_term(edit self, term: Term) {
   @settle("term", @instructor.put("/term", json.encode(term)), course => {
     course.term = term
     course.outages.retain((bench, _) => term.experiments.has(bench))
   })
 }
 
-fn Play.set_outages(edit self, bench: Name) {
-  outages = List.filled_by(@rng.below(3), _ => draws.outage(edit @rng))
+fn Play.set_outages(edit self, bench: Name, outages: Outages) {
   reply = @instructor.put("/benches/{bench}", json.object().put("outages", outages).finish())
   @settle("outages", reply, course => course.outages[bench] = outages)
 }
@@ -154,8 +246,7 @@ fn Play.enrol(edit self, name: Name, enrolment: Enrolment) {
   @settle("new pair", reply, course => course.pairs[name] = Pair { account: "", enrolment }, 201)
 }
 
-fn Play.set_enrolment(edit self, pair: Name) {
-  enrolment = draws.enrolment(edit @rng)
+fn Play.set_enrolment(edit self, pair: Name, enrolment: Enrolment) {
   reply = @instructor.put("/pairs/{pair}/enrolment", json.encode(enrolment))
   @settle("enrolment", reply, course => course.pairs[pair].enrolment = enrolment)
 }

@@ -1,6 +1,6 @@
 // Random parts of a course that's small enough for the model.
 import random
-import ./course { Enrolment, Outage, Weekday }
+import ./course { Enrolment, Outage, Outages, Weekday }
 import ./model { benches }
 import ./samples { march }
 import ./term { Experiment, Term }
@@ -54,4 +54,8 @@ pub fn outage(edit rng: random.Rng) -> Outage {
     from: march(first),
     through: if rng.chance(0.8) { march(first + rng.below(4)) } else { none },
   }
+}
+
+pub fn outages(edit rng: random.Rng) -> Outages {
+  List.filled_by(rng.below(3), _ => outage(edit rng))
 }

@@ -547,6 +547,20 @@ test "as days go by, a change ranks pairs by the plans that they were shown" wit
   }
 }
 
+test "whatever is suspended, a pair can book its fallback by doing as it's told" with scenarios {
+  set_time_limit(5m)
+  var seen = Set<Text>()
+  for seed in 0..100 {
+    with_server(() => seen.extend(drawn_term.play_with_suspensions(u64(seed))))
+  }
+
+  // One booking was in the way, or two were. They were suspended in each way, and fell before, on
+  // and after the fallback date.
+  for (kind, count) in [("bookings named", 2), ("suspended by", 3), ("side of the fallback", 3)] {
+    expect seen.count(event => event.starts_with(kind)) == count
+  }
+}
+
 test "a pair can't tell what's been booked on afternoons that it doesn't attend" with scenarios {
   set_time_limit(5m)
   two_worlds.run(with_server, worlds => {

@@ -146,6 +146,17 @@ pub fn objections(take course: Course, now: Now, choice: Choice) -> List<Text> {
   found
 }
 
+// The pair's bookings for other experiments that bar it from this session, sorted.
+pub fn bookings_in_the_way(course: Course, now: Now, session: Choice) -> List<Name> {
+  benches.filter(other => {
+    date = course.pairs[session.pair].bookings.get(other) else return false
+    if other == session.experiment or date < now.today { return false }
+    date == session.date
+      or (date < session.date and follows(course.term, other, session.experiment))
+      or (date > session.date and follows(course.term, session.experiment, other))
+  })
+}
+
 // Whether these plans give each of their pairs all that it needs, and break no rule in doing so.
 pub fn is_timetable(course: Course, now: Now, plans: Timetable) -> Bool {
   var planned = needs_of(course, now, plans.keys())

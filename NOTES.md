@@ -7,8 +7,8 @@
 - **What becomes of a chosen session whose bench breaks?** It can't go ahead, and it mustn't be moved.
   So it stays where it is, suspended, and the fallback timetable holds a make-up session. The pair
   can't book anything else for that afternoon, but its fallback may use it until the bench is mended,
-  since keeping it empty would strand more pairs. So a pair can be offered no date for a session that's
-  in its fallback, until it moves or cancels the suspended booking.
+  since keeping it empty would strand more pairs. The options' `move_first` tells the pair when the
+  suspended booking is in the way.
 - **When is an experiment complete?** Only when the instructor signs it off. A booking that isn't
   signed off by midnight counts as missed, and the pair needs another afternoon until it is.
 - **May the instructor cancel a pair's booking?** Yes, since one booking can hold up the whole course.
@@ -29,6 +29,10 @@
 5. We're never timetabled at a broken bench, on an afternoon that we don't attend, or in the past.
 6. If we can't finish, the instructor sees that we're stranded.
 7. An alternative that we're offered is confirmed if we choose it before anything else changes.
+8. While nobody is stranded, each fallback session of ours that hasn't started is among that
+   experiment's safe dates exactly when its `move_first` is empty.
+9. While nobody is stranded, if we cancel the bookings that `move_first` names, and nothing else
+   changes, we can then book that fallback session.
 
 ## Other rules
 - An experiment takes one pair one whole afternoon. A pair books only experiments that it still needs.
@@ -39,6 +43,10 @@
 - A booking is also suspended if its afternoon is dropped from the term, or its pair stops attending
   then. It keeps its bench, and its pair can't book another for that afternoon. It stands again when
   the obstacle goes, even if that strands a pair.
+- `move_first` names, once each and sorted, just the pair's bookings for other experiments that are on
+  the fallback date or out of order with it, in either direction and along any chain. That holds
+  whether or not other dates are safe or other pairs are stranded. A booking whose day has gone by
+  bars nothing, but today's does until midnight. The instructor sees the same list.
 - A stranded pair keeps its bookings, and has no fallback.
 - When not everyone fits, pairs whose plans still work come first, then those whose plans were
   disturbed, and then those that had none. Ties go by name. That needn't strand the fewest pairs.

@@ -18,8 +18,8 @@ pub fn add_routes(edit router: http.Router<Text>) {
 }
 
 // `already_stranded` counts the pairs that can't finish as things are, which may be why there are
-// no safe dates.
-data Options is Json { safe_dates: List<Date>, already_stranded: Int }
+// no safe dates. `move_first` names the pair's own bookings that bar it from its fallback date.
+data Options is Json { safe_dates: List<Date>, already_stranded: Int, move_first: List<Name> }
 
 fn show_options(caller: SignedIn<Text>, request: Request, pair: Name, experiment: Name) -> Options {
   moment = Clock.now()
@@ -35,10 +35,14 @@ fn options(state: State, now: Now, pair: Name, experiment: Name) -> Options {
     decide(state, now, Choice { pair, experiment, date }) never fails
   }
 
-  repaired = state.repaired(now)
+  (course, repaired) = (state.course(), state.repaired(now))
   Options {
-    safe_dates: choices.safe_dates(state.course(), now, repaired.timetable, pair, experiment),
+    safe_dates: choices.safe_dates(course, now, repaired.timetable, pair, experiment),
     already_stranded: repaired.stranded.size,
+    move_first: match repaired.timetable.get(pair)?.get(experiment) {
+      some(date) => course.pairs[pair].bookings_in_the_way(course.term, now, experiment, date)
+      none => []
+    },
   }
 }
 

@@ -113,6 +113,24 @@ pub fn Pair.contradiction(self, term: Term, now: Now) -> Contradiction? {
   if @has_bookings_in_order(term, now) { none } else { :out_of_order }
 }
 
+// The other experiments whose bookings bar the pair from booking this one on that date, sorted.
+pub fn Pair.bookings_in_the_way(
+  self,
+  term: Term,
+  now: Now,
+  experiment: Name,
+  date: Date,
+) -> List<Name> {
+  @bookings.keys().sorted().filter(other => {
+    booked = @bookings[other]
+    if other == experiment or booked < now.today { return false }
+
+    // Each is tried by itself, against the check that would refuse the choice.
+    both = Pair { ..copy self, bookings: Map.of_pairs([(experiment, date), (other, booked)]) }
+    booked == date or not both.has_bookings_in_order(term, now)
+  })
+}
+
 fn Pair.has_other_booking(self, experiment: Name, date: Date) -> Bool {
   @bookings.any((other, other_date) => other_date == date and other != experiment)
 }

@@ -130,7 +130,8 @@ test "a choice that would strand another pair is refused, with a safe alternativ
     before = instructor.get("/timetable").body
     refused = book(ann, "ann", "michelson", 15)
     expect refused.status() == 409 and refused.text_at("error") == "would_strand"
-    expect refused.json_at("alternatives") == `{"safe_dates":["2027-03-08"],"already_stranded":0}`
+    expect refused.json_at("alternatives")
+      == `{"safe_dates":["2027-03-08"],"already_stranded":0,"move_first":[]}`
     expect instructor.get("/timetable").body == before
 
     expect book(ann, "ann", "michelson", 8).status() == 200
@@ -210,7 +211,7 @@ test "a broken bench strands a pair, and no choice is confirmed until it's mende
       == `{"date":"2027-03-08","status":"bench_broken"}`
     expect book(ann, "ann", "lenses", 15).text_at("error") == "bench_broken"
     expect book(bo, "bo", "lenses", 1).json_at("alternatives")
-      == `{"safe_dates":[],"already_stranded":1}`
+      == `{"safe_dates":[],"already_stranded":1,"move_first":[]}`
 
     expect instructor.put("/benches/lenses", `{"outages": []}`).json_at("stranded") == `{}`
     expect ann.get("/pairs/ann").json_at("bookings.lenses")

@@ -8,6 +8,7 @@ import ./access
 import ./changes
 import ./choices { Choice, Confirmation, Refusal }
 import ./course { Obstacle }
+import ./promises
 import ./state { State, database }
 import ./term { Name, Now }
 
@@ -33,6 +34,13 @@ fn show_options(caller: SignedIn<Text>, request: Request, pair: Name, experiment
 fn options(state: State, now: Now, pair: Name, experiment: Name) -> Options {
   claim every date in result.safe_dates {
     decide(state, now, Choice { pair, experiment, date }) never fails
+  }
+
+  claim every other: Name {
+    result.move_first.has(other)
+      == (state.repaired(now).timetable.get(pair)?.get(experiment) is some(date)
+        and state.pairs.row(pair) is some(record)
+        and promises.is_in_the_way(state.term, now, record, other, experiment, date))
   }
 
   (course, repaired) = (state.course(), state.repaired(now))

@@ -1,7 +1,7 @@
 // The facts that a timetable has to fit: the term, the pairs with their bookings, and the outages.
 import json { Json }
 import time { Date }
-import ./promises
+import ./promises { Steps }
 import ./term { Dates, Name, Names, Now, Term }
 
 pub table Weekday | number: Int {
@@ -121,14 +121,37 @@ pub fn Pair.bookings_in_the_way(
   experiment: Name,
   date: Date,
 ) -> List<Name> {
-  @bookings.keys().sorted().filter(other => {
-    booked = @bookings[other]
-    if other == experiment or booked < now.today { return false }
+  proved require now.today <= date
+  claim every other: Name {
+    result.has(other) == promises.is_in_the_way(term, now, self, other, experiment, date)
+  }
 
-    // Each is tried by itself, against the check that would refuse the choice.
-    both = Pair { ..copy self, bookings: Map.of_pairs([(experiment, date), (other, booked)]) }
-    booked == date or not both.has_bookings_in_order(term, now)
-  })
+  var barring = List<Name>()
+  for other, _ in @bookings {
+    if @is_in_the_way(term, now, other, experiment, date) { barring.push(other) }
+  }
+
+  barring.sorted()
+}
+
+// The two are tried by themselves, against the check that would refuse the choice.
+fn Pair.is_in_the_way(
+  self,
+  term: Term,
+  now: Now,
+  other: Name,
+  experiment: Name,
+  date: Date,
+) -> Bool {
+  proved require now.today <= date
+  claim result == promises.is_in_the_way(term, now, self, other, experiment, date)
+
+  booked = @bookings[other]
+  if other == experiment or booked < now.today { return false }
+  var both = Pair { ..self, bookings: Map() }
+  both.bookings[experiment] = date
+  both.bookings[other] = booked
+  booked == date or not both.has_bookings_in_order(term, now)
 }
 
 fn Pair.has_other_booking(self, experiment: Name, date: Date) -> Bool {
@@ -138,26 +161,48 @@ fn Pair.has_other_booking(self, experiment: Name, date: Date) -> Bool {
 // An experiment that isn't booked still ties together those before and after it. So this carries
 // each upcoming booking's date forward, as the earliest that whatever follows it could have.
 fn Pair.has_bookings_in_order(self, term: Term, now: Now) -> Bool {
-  claim if result { promises.books_in_order(term, now, self) }
+  claim result == promises.books_in_order(term, now, self)
 
   var earliest = @bookings.filter((_, date) => now.today <= date)
   while not is_in_order(term, earliest) {
+    invariant @accounts_for(term, now, earliest)
+
     for name, experiment in term.experiments {
+      invariant @accounts_for(term, now, earliest)
+
       for prerequisite in experiment.after {
+        invariant @accounts_for(term, now, earliest)
+
         if not is_no_sooner(earliest, name, prerequisite) {
+          proof chains_grow(term, name, prerequisite)
           earliest[name] = earliest[prerequisite]
         }
       }
     }
   }
 
-  prove every steps: Size, later: Name, earlier: Name {
-    if promises.follows(term, later, earlier, steps) { is_no_sooner(earliest, later, earlier) }
+  prove every steps: Steps, later: Name, earlier: Name {
+    if promises.follows(term, later, earlier, steps.count) {
+      is_no_sooner(earliest, later, earlier)
+    }
   } by {
-    order_carries_through(term, earliest, steps)
+    order_carries_through(term, earliest, steps.count)
   }
 
   @bookings.all((name, date) => date < now.today or earliest.get(name) == date)
+}
+
+// No upcoming booking has got an earlier date than its own, and each date is that of an upcoming
+// booking, for the same experiment or for one that it follows.
+spec fn Pair.accounts_for(self, term: Term, now: Now, dates: Sessions) -> Bool {
+  (every name, booked in @bookings {
+    if now.today <= booked { dates.get(name) is some(date) and booked <= date }
+  })
+    and every name, date in dates {
+      now.today <= date and any source, booked in @bookings {
+        booked == date and (source == name or promises.must_follow(term, name, source))
+      }
+    }
 }
 
 fn is_in_order(term: Term, dates: Sessions) -> Bool {
@@ -171,11 +216,33 @@ fn is_no_sooner(dates: Sessions, experiment: Name, prerequisite: Name) -> Bool {
   dates.get(experiment) is some(date) and first <= date
 }
 
-proof fn order_carries_through(term: Term, dates: Sessions, steps: Size) {
+proof fn order_carries_through(term: Term, dates: Sessions, steps: Int) {
   require is_in_order(term, dates)
   claim every later: Name, earlier: Name {
     if promises.follows(term, later, earlier, steps) { is_no_sooner(dates, later, earlier) }
   }
 
   if steps > 0 { order_carries_through(term, dates, steps - 1) }
+}
+
+proof fn chains_grow(term: Term, name: Name, prerequisite: Name) {
+  require term.experiments.get(name) is some(experiment) and experiment.after.has(prerequisite)
+  claim promises.must_follow(term, name, prerequisite)
+  claim every source: Name {
+    if promises.must_follow(term, prerequisite, source) { promises.must_follow(term, name, source) }
+  }
+
+  chain_of(term, name, prerequisite, Steps { count: 1 })
+  prove every source: Name, steps: Steps {
+    if promises.follows(term, prerequisite, source, steps.count) {
+      promises.must_follow(term, name, source)
+    }
+  } by {
+    chain_of(term, name, source, Steps { count: steps.count + 1 })
+  }
+}
+
+proof fn chain_of(term: Term, later: Name, earlier: Name, steps: Steps) {
+  require promises.follows(term, later, earlier, steps.count)
+  claim promises.must_follow(term, later, earlier)
 }

@@ -118,13 +118,36 @@ pub spec fn follows(term: Term, later: Name, earlier: Name, steps: Int) -> Bool 
   }
 }
 
+// A chain's length, with no limit.
+pub spec data Steps { count: Int }
+
+pub spec fn must_follow(term: Term, later: Name, earlier: Name) -> Bool {
+  any steps: Steps { follows(term, later, earlier, steps.count) }
+}
+
 // No upcoming booking comes before that of a prerequisite, or of a prerequisite's prerequisite.
 pub spec fn books_in_order(term: Term, now: Now, pair: Pair) -> Bool {
   every later, date in pair.bookings {
     every earlier, first in pair.bookings {
-      every steps: Size {
-        if now.today <= date and follows(term, later, earlier, steps) { first <= date }
-      }
+      if now.today <= date and must_follow(term, later, earlier) { first <= date }
     }
   }
+}
+
+// The pair has an upcoming booking for the other experiment, which is on that date or would be out
+// of order with a booking of this one then.
+pub spec fn is_in_the_way(
+  term: Term,
+  now: Now,
+  pair: Pair,
+  other: Name,
+  experiment: Name,
+  date: Date,
+) -> Bool {
+  other != experiment
+    and pair.bookings.get(other) is some(booked)
+    and now.today <= booked
+    and (booked == date
+      or (booked < date and must_follow(term, other, experiment))
+      or (date < booked and must_follow(term, experiment, other)))
 }

@@ -81,6 +81,22 @@ fn checked_repair(course: Course, now: Now, held: Timetable) -> Repair {
   repaired
 }
 
+// With nobody stranded, only the pair's own bookings bar a session of its fallback. Once they're
+// gone it takes no search, so it can't be lost for want of effort.
+fn check_fallback(course: Course, now: Now, held: Timetable, pair: Name) {
+  for experiment, date in held[pair] {
+    if not now.is_before(date) { continue }
+    choice = Choice { pair, experiment, date }
+    in_the_way = course.pairs[pair].bookings_in_the_way(course.term, now, experiment, date)
+    expect in_the_way == model.bookings_in_the_way(course, now, choice)
+    expect in_the_way.is_empty() == model.objections(course, now, choice).is_empty()
+
+    var cleared = copy course
+    cleared.pairs[pair].bookings.retain((other, _) => not in_the_way.has(other))
+    expect choose(cleared, now, held, choice, effort: 0).timetable == held
+  }
+}
+
 fn play_term(edit rng: random.Rng, edit seen: Map<Text, Int>) {
   var course = Course { term: draws.term(edit rng) }, held: Timetable = Map(), half_days = 0
   for name in pair_names {
@@ -101,6 +117,8 @@ fn play_term(edit rng: random.Rng, edit seen: Map<Text, Int>) {
     for _, stranding in repaired.stranded { seen.increment(stranding.reason.name) }
 
     pair = rng.choice(course.pairs.keys()) else continue
+    if repaired.stranded.is_empty() { check_fallback(course, now, held, pair) }
+
     experiment = rng.choice(course.term.experiments.keys()) else continue
     safe = safe_dates(course, now, held, pair, experiment)
     expect safe == draws.dates.filter(date => {

@@ -450,6 +450,43 @@ test "a stranded pair has no fallback for a booking to be in the way of" with sc
   })
 }
 
+test "a booking is in the way until midnight, and can be cancelled until then" with scenarios {
+  with_course(instructor => {
+    expect instructor.delete("/pairs/bo").status() == 200
+    expect instructor.put("/term", short_term.replace("03-02", "03-22")).status() == 200
+    expect book(log_in("ann"), "ann", "michelson", 8).status() == 200
+    outage = `{"outages": [{"from": "2027-03-01", "through": "2027-03-08"}]}`
+    for bench in ["michelson", "lenses"] {
+      expect instructor.put("/benches/{bench}", outage).json_at("stranded") == `{}`
+    }
+
+    wait(24h * 7 + 14h)
+    ann = log_in("ann")
+    expect ann.get("/pairs/ann/options/lenses").json_at("move_first") == `["michelson"]`
+    if each(true, false) {
+      expect ann.delete("/pairs/ann/bookings/michelson").status() == 204
+    } else {
+      wait(1h)
+    }
+
+    expect ann.get("/pairs/ann/options/lenses").json_at("move_first") == `[]`
+    expect book(ann, "ann", "lenses", 15).status() == 200
+  })
+}
+
+test "a pair is told what's in its way while another is stranded, unless it's done" with scenarios {
+  with_ann_alone(2, `{"a": {}, "b": {}}`, (instructor, ann) => {
+    expect ann_books(ann, "a", 1).status() == 200
+    break_bench(instructor, "a", 1, 1)
+    expect enrol(instructor, "bo", ["tuesday"]).status() == 201
+    expect ann_books(ann, "b", 15).json_at("alternatives")
+      == `{"safe_dates":[],"already_stranded":1,"move_first":["a"]}`
+
+    expect instructor.put("/pairs/ann/done/b", "").status() == 200
+    expect anns_options(ann, "b") == `{"safe_dates":[],"already_stranded":1,"move_first":[]}`
+  })
+}
+
 test "an outage needs a real bench, and dates in order" with scenarios {
   with_course(instructor => {
     backward = `{"outages": [{"from": "2027-03-08", "through": "2027-03-01"}]}`

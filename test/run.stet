@@ -41,7 +41,7 @@ fn call(client: web.Client, method: Str, path: Url, body: Str, status: Int = 200
 
   took = Clock.monotonic() - began
   if took > 200ms { Console.print("{method} {Str(path)} took {took}") }
-  json.parse(response.body)
+  if status == 204 { json.parse("null") } else { json.parse(response.body) }
 }
 
 fn log_in(name: Str) -> web.Client {
@@ -87,6 +87,34 @@ fn enrol_everyone(instructor: web.Client) {
   }
 }
 
+// A pair books every experiment but the first, and then no bench works until those sessions are
+// over. So all of its bookings are in the way of the first experiment.
+fn check_the_longest_move_first(instructor: web.Client, name: Text) {
+  pair = log_in(name)
+  booked = List.filled_by(experiment_count - 1, at => long_name(at + 1))
+  for at, bench in booked {
+    date = json.object().put("date", afternoon(at + 1)).finish()
+    _ = call(pair, "PUT", "/pairs/{name}/bookings/{bench}", date)
+  }
+
+  outage = json.object().put("from", afternoon(0)).put("through", afternoon(booked.size)).finish()
+  for number in reverse 0..experiment_count {
+    path: Url = "/benches/{long_name(number)}"
+    check_stranded(call(instructor, "PUT", path, `{"outages": [` + outage + "]}"), 0)
+  }
+
+  options = call(pair, "GET", "/pairs/{name}/options/{long_name(0)}", "")
+  if options.at("move_first").decode<List<Text>>() != booked { panic("the list is wrong") }
+
+  for bench in booked {
+    _ = call(pair, "DELETE", "/pairs/{name}/bookings/{bench}", "", 204)
+  }
+
+  fallback = call(pair, "GET", "/pairs/{name}", "").at("fallback").at(long_name(0)).decode<Date>()
+  date = json.object().put("date", fallback).finish()
+  _ = call(pair, "PUT", "/pairs/{name}/bookings/{long_name(0)}", date)
+}
+
 fn main() {
   var server = start()
   instructor = log_in("fresnel")
@@ -124,6 +152,9 @@ fn main() {
   // can't see that a 17th pair won't fit, so it spends all of its effort.
   crowded = term(experiment_count, number => if number < 16 { 0 } else { 1 })
   check_stranded(call(instructor, "PUT", "/term", crowded), pair_count - 16)
+
+  check_stranded(call(instructor, "PUT", "/term", term(afternoon_count, number => number)), 0)
+  check_the_longest_move_first(instructor, name)
 
   if exec.stop(server, :term, 10s) is not :exited(0) { panic("the server didn't stop cleanly") }
 }

@@ -1,22 +1,11 @@
 # Notes
 
 ## Open questions
-- **Should one stranded pair stop everyone's bookings?** SPEC.md confirms a choice only with a
-  timetable for *every* unfinished pair, so it does. Until the instructor makes room, the only choice
-  that's confirmed is one that leaves nobody stranded.
-- **What becomes of a chosen session whose bench breaks?** It can't go ahead, and it mustn't be moved.
-  So it stays where it is, suspended, and the fallback timetable holds a make-up session. The pair
-  can't book anything else for that afternoon, but its fallback may use it until the bench is mended,
-  since keeping it empty would strand more pairs. The options' `move_first` tells the pair when the
-  suspended booking is in the way.
-- **When is an experiment complete?** Only when the instructor signs it off. A booking that isn't
-  signed off by midnight counts as missed, and the pair needs another afternoon until it is.
-- **May the instructor cancel a pair's booking?** Yes, since one booking can hold up the whole course.
-  They can't make or move one.
-- **May a pair move a session that has started?** Yes, to a safe date. But it can then cancel the new
-  booking, which gets round the rule against cancelling, and leaves no missed session on its record.
-- **Should a pair's searches be rationed?** They aren't. If dozens of slow requests for options arrive
-  at once, from one pair or from many, some wait 30 seconds and get 503 or 504.
+- **Should `move_first` name two bookings that are out of order with each other?** No request can
+  make them so, but an early version could save them, and a clock that's set back past midnight can
+  revive a missed one. The pair's choices then get `out_of_order` until it moves or cancels one of the
+  two. `move_first` leaves them out unless they clash with the fallback date itself, so rules 8 and 9
+  can fail for that pair.
 
 ## Rules that must always hold
 1. Our choice is confirmed only when there's a timetable in which every unfinished pair finishes.
@@ -36,13 +25,19 @@
 
 ## Other rules
 - An experiment takes one pair one whole afternoon. A pair books only experiments that it still needs.
+- Only the instructor's sign-off completes an experiment. A booking that isn't signed off by midnight
+  counts as missed, and the pair needs another afternoon until it is.
 - Once an afternoon starts, it can't be booked or used as a fallback. A pair can't cancel that
-  session either, though it may move it to a safe date.
+  session either, unless it's suspended. It may move it to a safe date, and may then cancel the new
+  booking. Bookings aren't a record of attendance.
+- The instructor may cancel a pair's booking, but can't make or move one.
+- One stranded pair stops every choice that leaves anyone stranded.
 - A fallback session isn't a booking, and any change may move it. A pair that lets too many afternoons
   go by is stranded.
-- A booking is also suspended if its afternoon is dropped from the term, or its pair stops attending
-  then. It keeps its bench, and its pair can't book another for that afternoon. It stands again when
-  the obstacle goes, even if that strands a pair.
+- A booking is suspended if its bench breaks, its afternoon is dropped from the term, or its pair
+  stops attending then. It stays in place, and the fallback holds a make-up session. It keeps its
+  bench, and its pair can't book another for that afternoon, though the pair's fallback may use that
+  afternoon. It stands again when the obstacle goes, even if that strands a pair.
 - `move_first` names, once each and sorted, just the pair's bookings for other experiments that are on
   the fallback date or out of order with it, in either direction and along any chain. That holds
   whether or not other dates are safe or other pairs are stranded. A booking whose day has gone by
@@ -61,3 +56,4 @@
 - A pair's required set has to include each prerequisite that it hasn't done.
 - A sign-off needs no booking, and removes any that there is. Taking it back doesn't restore that.
 - Withdrawing a pair deletes its account, its bookings and its sign-offs.
+- Searches aren't rationed, for one pair or for all.

@@ -170,6 +170,17 @@ test "a pair can cancel its own booking until the session starts" with scenarios
   })
 }
 
+test "a pair can move a session that has started, and then cancel it" with scenarios {
+  with_course(instructor => {
+    ann = log_in("ann")
+    expect instructor.delete("/pairs/bo").status() == 200
+    expect book(ann, "ann", "lenses", 1).status() == 200
+    wait(6h)
+    expect book(ann, "ann", "lenses", 8).status() == 200
+    expect ann.delete("/pairs/ann/bookings/lenses").status() == 204
+  })
+}
+
 // Each of these is safe by itself, but after either one, the other would strand a pair.
 fn race(ann: TestClient, bo: TestClient) -> List<Reply> {
   tasks.map_index(2, turn => {

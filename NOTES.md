@@ -1,11 +1,9 @@
 # Notes
 
 ## Open questions
-- **Should `move_first` name two bookings that are out of order with each other?** No request can
-  make them so, but an early version could save them, and a clock that's set back past midnight can
-  revive a missed one. The pair's choices then get `out_of_order` until it moves or cancels one of the
-  two. `move_first` leaves them out unless they clash with the fallback date itself, so rules 8 and 9
-  can fail for that pair.
+- **Whose `extra` lists count towards the limit of 256 when a rescue is planned?** Only those of the
+  stranded pairs do, since a plan adds to no others. Every offered date counts for each of them, even
+  one that it attends anyway.
 
 ## Rules that must always hold
 1. Our choice is confirmed only when there's a timetable in which every unfinished pair finishes.
@@ -22,6 +20,16 @@
    experiment's safe dates exactly when its `move_first` is empty.
 9. While nobody is stranded, if we cancel the bookings that `move_first` names, and nothing else
    changes, we can then book that fallback session.
+10. A rescue is saved only with a timetable in which every pair finishes.
+11. If the instructor cancels what a plan names and then sends it, it's accepted, so long as nothing
+    else has changed and no afternoon has started or day ended.
+12. Neither planning a rescue nor carrying it out moves or removes a booking, and planning changes
+    nothing.
+
+Rules 8 and 9 have one limit: they can fail for a pair whose bookings are already out of order with
+each other. No request can make them so, but an early version could save them, and a clock that's set
+back past midnight can revive a missed one. The pair's choices then get `out_of_order` until it moves
+or cancels one of the two, and `move_first` leaves them out unless they clash with the fallback date.
 
 ## Other rules
 - An experiment takes one pair one whole afternoon. A pair books only experiments that it still needs.
@@ -49,11 +57,22 @@
   A change goes by the plans that pairs are shown just before it. When only time has passed, the
   plans that count are those of the last change. A pair that was stranded for want of a sign-off
   counts as having no plan when it gets one.
-- The instructor's change is saved even if it strands a pair. It gets 409 if it contradicts a pair's
-  record, as by dropping an experiment that's booked, or putting bookings or sign-offs out of order.
+- The instructor's change is saved even if it strands a pair, unless it's a rescue. It gets 409 if it
+  contradicts a pair's record, as by dropping an experiment that's booked, or putting bookings or
+  sign-offs out of order.
 - Upcoming bookings stay in order along a whole chain of prerequisites, even if they're suspended, or
   the experiments between them aren't booked.
 - A pair's required set has to include each prerequisite that it hasn't done.
 - A sign-off needs no booking, and removes any that there is. Taking it back doesn't restore that.
 - Withdrawing a pair deletes its account, its bookings and its sign-offs.
 - Searches aren't rationed, for one pair or for all.
+- A rescue plan opens only offered dates. It gives `extra` dates to, and cancels bookings of, only the
+  pairs that are stranded now. It never cancels a session that has started, even a suspended one.
+- A plan allows for each suspended booking that its steps make stand again, whoever holds it. So there
+  may be a plan even though taking every allowed step would strand a pair.
+- Nothing can be left out of a `minimal` plan, and none of its cancellations could be avoided with
+  other offered dates. It needn't have the fewest steps.
+- The `stranded` of `no_plan` is as it would be with every offered date opened and given to each
+  stranded pair, and all of those pairs' bookings that haven't started cancelled.
+- A rescue's faults are reported in this order: an unknown pair, a date that has started, and too many
+  dates. A date that has started gets `too_late` even if it's already there.

@@ -12,6 +12,7 @@ import ./accounts
 import ./booking_routes
 import ./changes
 import ./pair_routes
+import ./rescue_routes
 import ./state { database, instructor_role }
 import ./term_routes
 import ./timetable_routes
@@ -29,6 +30,7 @@ fn add_routes(edit router: http.Router<Text>) {
 
     timetable_routes.add_routes(edit group)
     booking_routes.add_routes(edit group)
+    rescue_routes.add_routes(edit group)
   })
 
   router.health("/healthz", () => true)

@@ -498,6 +498,135 @@ test "a pair is told what's in its way while another is stranded, unless it's do
   })
 }
 
+// A course in March 2032, whose pairs attend on Mondays. `scene` gets the instructor.
+fn with_march(days: [Int], experiments: Str, pairs: [Str], scene: fn(TestClient)) {
+  with_server(() => {
+    instructor = log_in("fresnel")
+    set_march(instructor, days, experiments)
+    for name in pairs { expect enrol(instructor, name, ["monday"]).status() == 201 }
+    scene(instructor)
+  })
+}
+
+fn set_march(instructor: TestClient, days: [Int], experiments: Str) {
+  afternoons = json.encode(days.map(in_2032))
+  term = `{"afternoons": ` + afternoons + `, "experiments": ` + experiments + "}"
+  expect instructor.put("/term", term).status() == 200
+}
+
+// Bo's pair has booked the second of two Mondays, and the bench is broken on the first.
+fn with_ann_stranded(scene: fn(TestClient)) {
+  with_march([1, 8], `{"a": {}}`, ["ann", "bo"], instructor => {
+    expect log_in("bo").put("/pairs/bo/bookings/a", `{"date": "2032-03-08"}`).status() == 200
+    break_bench(instructor, "a", 1, 1)
+    scene(instructor)
+  })
+}
+
+// All that the instructor can see of the course.
+fn everything(instructor: TestClient) -> List<Text> {
+  ["/term", "/benches", "/timetable"].map(path => instructor.get(path).body)
+}
+
+fn dates_from_april(count: Size) -> List<Date> {
+  List.filled_by(count, at => in_2032(31).plus_days(1 + at) else panic("that's in 2032"))
+}
+
+fn opening(dates: [Date]) -> Text { json.object().put("open", dates).finish() }
+
+fn extra_for(pair: Str, dates: [Date]) -> Text {
+  json.object().object("extra", json.object().put(pair, dates)).finish()
+}
+
+const tuesday_for_ann = `{"open": ["2032-03-09"], "extra": {"ann": ["2032-03-09"]}}`
+
+test "a rescue adds its dates in one change, which outlasts a crash" with scenarios {
+  with_ann_stranded(instructor => {
+    rescued = instructor.post("/rescue", tuesday_for_ann)
+    expect rescued.status() == 200 and rescued.body == `{"stranded":{}}`
+
+    kill()
+    start([])
+    ann = log_in("ann")
+    expect ann.get("/pairs/ann").text_at("fallback.a") == "2032-03-09"
+    expect ann_books(ann, "a", 9).status() == 200
+    expect instructor.get("/pairs/bo").json_at("bookings.a")
+      == `{"date":"2032-03-08","status":"confirmed"}`
+
+    before = everything(instructor)
+    for body in [tuesday_for_ann, `{}`] { expect instructor.post("/rescue", body).status() == 200 }
+    expect everything(instructor) == before
+  })
+}
+
+test "a rescue may name any pair, and ignores a plan's other parts" with scenarios {
+  with_ann_stranded(instructor => {
+    edited = `
+      {
+        "open": ["2032-03-15", "2032-03-15", "2032-03-08"], "extra": {"bo": ["2032-03-10"]},
+        "cancel": {"bo": ["a"], "nobody": ["z"]}, "minimal": false
+      }
+      `
+    expect instructor.post("/rescue", edited).status() == 200
+    expect instructor.get("/term").json_at("afternoons") == json.encode([1, 8, 15].map(in_2032))
+    record = instructor.get("/pairs/bo")
+    expect record.json_at("enrolment.extra") == `["2032-03-10"]`
+    expect record.text_at("bookings.a.status") == "confirmed"
+  })
+}
+
+test "a rescue that's refused saves nothing" with scenarios {
+  with_ann_stranded(instructor => {
+    before = everything(instructor)
+    expect log_in("ann").post("/rescue", tuesday_for_ann).status() == 403
+
+    half = instructor.post("/rescue", opening([in_2032(9)]))
+    expect half.status() == 409 and half.text_at("error") == "would_strand"
+    expect half.text_at("message") == "With those dates, some pair still couldn't finish."
+    expect half.json_at("stranded") == `{"ann":{"reason":"no_afternoon_left","unavailable":["a"]}}`
+
+    for body in [`{"open": ["2020-03-02"]}`, `{"extra": {"bo": ["2020-03-02"]}}`] {
+      late = instructor.post("/rescue", body)
+      expect late.status() == 409 and late.text_at("error") == "too_late"
+    }
+
+    for body in [opening(dates_from_april(255)), extra_for("bo", dates_from_april(257))] {
+      expect instructor.post("/rescue", body).status() == 400
+    }
+
+    for name in ["cy", "Not a name"] {
+      body = json.object().put("open", [in_2032(15)])
+      extra = json.object().put(name, [in_2032(15)])
+      expect instructor.post("/rescue", body.object("extra", extra).finish()).status() == 404
+    }
+
+    expect everything(instructor) == before
+    expect instructor.post("/rescue", opening(dates_from_april(254))).status() == 200
+    expect instructor.post("/rescue", extra_for("bo", dates_from_april(256))).status() == 200
+  })
+}
+
+test "simultaneous rescues each keep the other's dates" with scenarios {
+  with_ann_stranded(instructor => {
+    bodies = [tuesday_for_ann, tuesday_for_ann.replace("03-09", "03-10")]
+    replies =
+      simulate(only: [], () => tasks.map_index(2, at => instructor.post("/rescue", bodies[at])))
+    expect replies.all(reply => reply.status() == 200)
+    expect instructor.get("/term").int_at("afternoons.size") == 4
+    expect instructor.get("/pairs/ann").int_at("enrolment.extra.size") == 2
+  })
+}
+
+test "whatever fails, a rescue is saved whole or not at all" with scenarios {
+  with_ann_stranded(instructor => {
+    before = everything(instructor)
+    reply = simulate(() => instructor.post("/rescue", tuesday_for_ann))
+    if reply.end is :status(200) or everything(instructor) != before {
+      expect instructor.get("/pairs/ann").json_at("fallback") == `{"a":"2032-03-09"}`
+    }
+  })
+}
+
 test "an outage needs a real bench, and dates in order" with scenarios {
   with_course(instructor => {
     backward = `{"outages": [{"from": "2027-03-08", "through": "2027-03-01"}]}`
@@ -685,6 +814,7 @@ fn set_up_pair(name: Str) -> Customer {
   date = pair.get("/pairs/{name}/options/lenses").text_at("safe_dates.0")
   _ = pair.put("/pairs/{name}/bookings/lenses", json.object().put("date", date).finish())
   _ = pair.get("/pairs/{name}")
+  _ = instructor.post("/rescue", extra_for(name, [samples.march(16)]))
   Customer {
     people: [pair],
     staff: [instructor],
@@ -697,6 +827,7 @@ fn set_up_pair(name: Str) -> Customer {
       "/pairs/:pair/enrolment",
       "/pairs/:pair/password",
       "/pairs/:pair/done/*",
+      "POST /rescue",
     ],
   }
 }

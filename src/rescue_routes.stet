@@ -1,0 +1,68 @@
+// The instructor's routes for rescuing stranded pairs.
+import error
+import json { Json, RawJson }
+import time { Date }
+import server/http { Request, Response, Staff }
+import server/verbs { Verbs }
+import ./repair { Stranding }
+import ./rescue { Additions, Refusal }
+import ./state { State, database }
+import ./term { Name, Now, max_afternoons }
+
+pub fn add_routes(edit router: http.Router<Text>) {
+  // A plan for the largest course can come to half a megabyte, or twice that if it's indented.
+  router.with(http.Options { max_body: 2_000_000 }, group => group.write("POST /rescue", send))
+}
+
+// `cancel` and `minimal` are only here so that a plan can be sent whole.
+data Sent is Json {
+  open: List<Date> = [],
+  extra: Map<Text, List<Date>> = Map(),
+  cancel: RawJson?,
+  minimal: RawJson?,
+}
+
+data Rescued is Json { stranded: Map<Name, Stranding> = Map() }
+data Refused is Json { error: Text, message: Text, stranded: Map<Name, Stranding> }
+
+fn send(caller: Staff<Text>, request: Request, sent: Sent) -> Response {
+  database.write(request, caller, (state, tx) => {
+    var additions = Additions { open: sent.open, extra: Map() }
+    for text, dates in sent.extra {
+      name = error.found(Name.of(text))
+      _ = error.found(state.pairs.get(name))
+      additions.extra[name] = dates
+    }
+
+    save(edit state, state.term.local_time(tx.now), additions) catch refusal {
+      return respond_to(refusal)
+    }
+
+    http.json_of(200, Rescued {})
+  })
+}
+
+fn save(edit state: State, now: Now, additions: Additions) {
+  rescued = rescue.carry_out(state.course(), now, state.repaired(now).timetable, additions)
+  state.term = rescued.course.term
+  for name, _ in additions.extra { state.pairs.put(name, rescued.course.pairs[name]) }
+  state.hold(rescued.timetable)
+}
+
+fn respond_to(refusal: Refusal) -> Response {
+  refused = match refusal {
+    :too_late => fail error.conflict("That afternoon has already started.", code: "too_late")
+    :too_many_dates => fail error.bad_request(
+      "The term and each pair's extra can have {max_afternoons} dates.",
+      code: "too_many_dates",
+    )
+    :undecided => fail error.conflict("No full timetable was found in time.", code: "undecided")
+    :would_strand(stranded) => Refused {
+      error: "would_strand",
+      message: "With those dates, some pair still couldn't finish.",
+      stranded,
+    }
+  }
+
+  http.json(409, json.encode(refused))
+}

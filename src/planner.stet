@@ -1,6 +1,7 @@
 // Turns a course into numbered tasks for the search, and the search's answer into a timetable.
 import time { Date }
 import ./course { Course, Pair }
+import ./crowding
 import ./days { Day, Days }
 import ./search { Task }
 import ./term { Name, Now }
@@ -75,6 +76,13 @@ fn Planner.needs_of(self, course: Course, now: Now, pair: Pair, free: [Days]) ->
   needs
 }
 
+// Lets the search move this session even if it's booked. No other pair can have its bench then.
+pub fn Planner.loosen(edit self, pair: Name, experiment: Name) {
+  for edit need in @needs[pair] {
+    if @benches[need.task.bench] == experiment { need.booked = none }
+  }
+}
+
 // Looks for a timetable for these pairs that's close to the held one. It keeps clear of every
 // pair's bookings.
 pub fn Planner.propose(self, pairs: [Name], held: Timetable, edit effort: Int) -> Proposal {
@@ -86,6 +94,25 @@ pub fn Planner.propose(self, pairs: [Name], held: Timetable, edit effort: Int) -
     :impossible => :impossible
     :undecided => :undecided
   }
+}
+
+// Like `propose`, but keeps half of the effort for another way of showing that there's no
+// timetable.
+pub fn Planner.decide(self, pairs: [Name], held: Timetable, edit effort: Int) -> Proposal {
+  kept = effort / 2
+  effort -= kept
+  proposal = @propose(pairs, held, edit effort)
+  effort += kept
+  if proposal is :undecided and @is_overcrowded(pairs, edit effort) {
+    :impossible
+  } else {
+    proposal
+  }
+}
+
+// Returns true only if there's no timetable for these pairs.
+pub fn Planner.is_overcrowded(self, pairs: [Name], edit effort: Int) -> Bool {
+  crowding.rules_out(search.narrowed(@tasks_for(pairs, Map())), edit effort)
 }
 
 pub fn Planner.tasks_for(self, pairs: [Name], held: Timetable) -> List<Task> {

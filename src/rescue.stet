@@ -10,7 +10,12 @@ import ./timetable { Timetable, passes_check }
 // The dates to add to the term, and to some pairs' `extra`.
 pub data Additions { open: List<Date>, extra: Map<Name, List<Date>> }
 
-pub type Refusal = too_late | too_many_dates | would_strand(Map<Name, Stranding>) | undecided
+pub type Refusal =
+  | too_late
+  | too_many_dates
+  | would_strand(Map<Name, Stranding>)
+  | no_plan(Map<Name, Stranding>)
+  | undecided
 
 // Returns the course with the dates added and a full timetable for it, or fails with a Refusal.
 pub fn carry_out(
@@ -20,9 +25,7 @@ pub fn carry_out(
   additions: Additions,
   effort: Int = max_effort,
 ) -> Confirmation {
-  if additions.has_started(now) { fail Refusal.too_late }
-  rescued = with_dates(course, additions) else fail Refusal.too_many_dates
-
+  rescued = widen(course, now, additions)
   repaired = repair(rescued, now, held, effort)
   if repaired.stranded.is_empty() {
     return Confirmation { course: rescued, timetable: repaired.timetable }
@@ -30,8 +33,10 @@ pub fn carry_out(
 
   proposal = propose_afresh(rescued, now, effort)
   :found(timetable) = proposal else {
+    var effort_left = effort
     is_certain = proposal is :impossible
       or repaired.stranded.any((_, stranding) => stranding.reason is not :undecided)
+      or Planner(rescued, now).is_overcrowded(rescued.pairs.keys(), edit effort_left)
     fail if is_certain { Refusal.would_strand(repaired.stranded) } else { Refusal.undecided }
   }
 
@@ -55,20 +60,21 @@ fn Additions.has_started(self, now: Now) -> Bool {
     or @extra.any((_, dates) => dates.any(date => not now.is_before(date)))
 }
 
-// Returns none if the term or an `extra` list would be too long.
-pub fn with_dates(course: Course, additions: Additions) -> Course? {
+// Adds the dates, unless they're wrong for a reason that takes no search to see.
+pub fn widen(course: Course, now: Now, additions: Additions) -> Course {
+  if additions.has_started(now) { fail Refusal.too_late }
   var widened = course
-  widened.term.afternoons = try joined(course.term.afternoons, additions.open)
+  widened.term.afternoons = joined(course.term.afternoons, additions.open)
   for name, dates in additions.extra {
-    widened.pairs[name].enrolment.extra = try joined(course.pairs[name].enrolment.extra, dates)
+    widened.pairs[name].enrolment.extra = joined(course.pairs[name].enrolment.extra, dates)
   }
 
   widened
 }
 
 // The new dates go at the end, in order.
-fn joined(listed: Dates, dates: [Date]) -> Dates? {
+fn joined(listed: Dates, dates: [Date]) -> Dates {
   var all: Set<Date> = copy listed
   all.extend(dates.sorted())
-  Dates.of(all)
+  Dates.of(all) else fail Refusal.too_many_dates
 }

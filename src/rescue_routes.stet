@@ -57,6 +57,11 @@ fn respond_to(refusal: Refusal) -> Response {
       code: "too_many_dates",
     )
     :undecided => fail error.conflict("No full timetable was found in time.", code: "undecided")
+    :no_plan(stranded) => Refused {
+      error: "no_plan",
+      message: "No plan with those dates lets every pair finish.",
+      stranded,
+    }
     :would_strand(stranded) => Refused {
       error: "would_strand",
       message: "With those dates, some pair still couldn't finish.",

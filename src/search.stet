@@ -38,6 +38,12 @@ pub fn solve(tasks: [Task], edit effort: Int) -> Outcome {
   search.outcome
 }
 
+// The tasks, without the days that it takes no search to rule out.
+pub fn narrowed(tasks: [Task]) -> List<Task> {
+  options = Search(tasks).options
+  List.filled_by(tasks.size, at => Task { ..tasks[at], days: options[at] })
+}
+
 // Whether the search's steps reach a timetable before they've used this much effort.
 pub spec fn finds_within(tasks: [Task], effort: Int) -> Bool {
   started(tasks) is some(search) and finds(search, effort)

@@ -1,3 +1,5 @@
+import ./crowding
+
 // Whether the last task that has a day fits with those before it. Here a task's prerequisites are
 // always earlier in the list.
 fn last_fits(tasks: [Task], days: [Day]) -> Bool {
@@ -158,6 +160,35 @@ test "backtracking alone agrees with brute force on crowded terms" {
   }
 
   expect found > 10 and impossible > 10  // Both answers were reached by going back.
+}
+
+test "counting never rules out a timetable that exists" {
+  var rng = random.new(6), impossible = 0, ruled_out = 0
+  for round in 0..2000 {
+    tasks = if round % 4 == 0 { crowded_tasks(edit rng) } else { random_tasks(edit rng) }
+    var effort = 20_000, days = List<Day>()
+    is_ruled_out =
+      crowding.rules_out(if rng.chance(0.5) { narrowed(tasks) } else { tasks }, edit effort)
+    if exists_by_brute_force(tasks, edit days) {
+      expect not is_ruled_out
+    } else {
+      impossible += 1
+      if is_ruled_out { ruled_out += 1 }
+    }
+  }
+
+  expect impossible > 500 and ruled_out > impossible * 9 / 10
+}
+
+// Every pair needs every day, and only half of the benches can come first.
+test "counting rules out a crowded term that the search gives up on" {
+  var tasks = rotation(9, 16, 16), effort = 1_000_000
+  for at, edit task in tasks {
+    if task.bench >= 8 { task.after = [Size(at - task.bench)] }
+  }
+
+  expect solve_within(tasks, effort) is :undecided
+  expect crowding.rules_out(narrowed(tasks), edit effort)
 }
 
 expect solve_within([], 0) == :found([])

@@ -1,0 +1,100 @@
+// Works out which of the offered dates, and which cancellations, would let every pair finish.
+import json { Json }
+import time { Date }
+import ./course { Course }
+import ./planner { max_effort }
+import ./repair { Repair, repair }
+import ./rescue { Additions, Refusal }
+import ./steps { Cure, Step }
+import ./term { Name, Now }
+import ./timetable { Timetable }
+
+pub data Plan is Json {
+  open: List<Date>,
+  extra: Map<Name, List<Date>>,
+  cancel: Map<Name, List<Name>>,
+  minimal: Bool,
+}
+
+pub fn Plan.additions(self) -> Additions { Additions { open: @open, extra: @extra } }
+
+// Fails with a Refusal if it finds no plan. `shown` is what the pairs are shown now. A plan takes
+// many searches, but no other request has to wait for them.
+pub fn plan(
+  course: Course,
+  now: Now,
+  shown: Repair,
+  offered: [Date],
+  effort: Int = 8 * max_effort,
+) -> Plan {
+  (stranded, dates) = (shown.stranded.keys().sorted(), Set.of(offered).keys().sorted())
+  everything = Additions { open: dates, extra: Map.of(stranded, name => (name, copy dates)) }
+  _ = rescue.widen(course, now, everything)
+
+  allowed = allowed_steps(course, now, stranded, dates)
+  cures = match steps.find_cures(course, now, shown.timetable, allowed, effort) {
+    :found(found) => found
+    :impossible =>
+      fail Refusal.no_plan(repair(steps.take_all(course, allowed), now, shown.timetable).stranded)
+    :undecided => fail Refusal.undecided
+  }
+
+  for cure in cures {
+    proposed = write_out(cure, allowed)
+    if will_be_accepted(course, now, shown.timetable, proposed) { return proposed }
+  }
+
+  fail Refusal.undecided
+}
+
+// In the order that a plan lists them. It leaves out those that would change nothing.
+fn allowed_steps(course: Course, now: Now, stranded: [Name], dates: [Date]) -> Set<Step> {
+  var allowed = Set<Step>()
+  for date in dates {
+    if not course.term.afternoons.has(date) { allowed.add(:open(date)) }
+  }
+
+  for name in stranded {
+    pair = course.pairs[name]
+    for date in dates {
+      is_of_use = not pair.enrolment.attends(date) and not pair.enrolment.absent.has(date)
+      if is_of_use { allowed.add(:extra(name, date)) }
+    }
+
+    for experiment in pair.bookings.keys().sorted() {
+      if now.is_before(pair.bookings[experiment]) { allowed.add(:cancel(name, experiment)) }
+    }
+  }
+
+  allowed
+}
+
+fn write_out(cure: Cure, allowed: Set<Step>) -> Plan {
+  var written = Plan { open: [], extra: Map(), cancel: Map(), minimal: cure.is_minimal }
+  for step in allowed {
+    if not cure.steps.has(step) { continue }
+    match step {
+      :open(date) => written.open.push(date)
+      :extra(name, date) => written.extra.get_or_insert(name, []).push(date)
+      :cancel(name, experiment) => written.cancel.get_or_insert(name, []).push(experiment)
+    }
+  }
+
+  written
+}
+
+// Nothing is saved of the timetable that a plan was found with, so a rescue has to find another.
+// This makes the searches that the rescue is sure to make.
+fn will_be_accepted(course: Course, now: Now, held: Timetable, proposed: Plan) -> Bool {
+  rescued = rescue.widen(cancelled(course, proposed.cancel), now, proposed.additions())
+  (proposed.cancel.is_empty() and repair(rescued, now, held).stranded.is_empty())
+    or rescue.propose_afresh(rescued, now) is :found(_)
+}
+
+fn cancelled(take course: Course, bookings: Map<Name, List<Name>>) -> Course {
+  for name, experiments in bookings {
+    for experiment in experiments { course.pairs[name].bookings.swap_remove(experiment) }
+  }
+
+  course
+}

@@ -9,6 +9,7 @@ import server/scenarios { Reply, TestClient, anonymous, kill, start, wait }
 import server/two_worlds
 import ./course { Outage, Weekday }
 import ./drawn_term
+import ./rescue_plan { Plan }
 import ./samples { log_in, long_course }
 
 const environment: List<Text> = ["INSTRUCTOR_NAME=fresnel", "INSTRUCTOR_PASSWORD=fresnel password"]
@@ -627,6 +628,146 @@ test "whatever fails, a rescue is saved whole or not at all" with scenarios {
   })
 }
 
+fn ask_for_plan(client: TestClient, dates: [Date]) -> Reply {
+  client.post("/rescue/plan", json.object().put("dates", dates).finish())
+}
+
+fn plan_with(instructor: TestClient, days: [Int]) -> Reply {
+  ask_for_plan(instructor, days.map(in_2032))
+}
+
+// A minimal plan, in which only Ann's pair has steps of its own.
+fn anns_plan(open: [Int] = [], extra: [Int] = [], cancel: [Str] = []) -> Text {
+  var extras = json.object(), cancels = json.object()
+  if not extra.is_empty() { extras = extras.put("ann", extra.map(in_2032)) }
+  if not cancel.is_empty() { cancels = cancels.put("ann", cancel) }
+  plan = json.object().put("open", open.map(in_2032)).object("extra", extras)
+  plan.object("cancel", cancels).put("minimal", true).finish()
+}
+
+test "a plan opens a pair's own weekday, or another that it's then to attend" with scenarios {
+  with_ann_stranded(instructor => {
+    before = everything(instructor)
+    monday = plan_with(instructor, [15])
+    expect monday.status() == 200
+    expect monday.body == `{"open":["2032-03-15"],"extra":{},"cancel":{},"minimal":true}`
+    tuesday = plan_with(instructor, [9]).body
+    expect tuesday == anns_plan(open: [9], extra: [9])
+    expect everything(instructor) == before
+
+    expect instructor.post("/rescue", tuesday).status() == 200
+    expect instructor.get("/pairs/ann").text_at("fallback.a") == "2032-03-09"
+    expect plan_with(instructor, [9, 15]).body == anns_plan()
+  })
+}
+
+test "a pair's absence wins over an offered date" with scenarios {
+  with_ann_stranded(instructor => {
+    enrolment = `{"weekdays": ["monday"], "absent": ["2032-03-09"]}`
+    expect instructor.put("/pairs/ann/enrolment", enrolment).status() == 200
+    for refused in [plan_with(instructor, [9]), plan_with(instructor, [])] {
+      expect refused.status() == 409 and refused.text_at("error") == "no_plan"
+      expect refused.text_at("message") == "No plan with those dates lets every pair finish."
+      expect refused.json_at("stranded")
+        == `{"ann":{"reason":"no_afternoon_left","unavailable":["a"]}}`
+    }
+
+    expect plan_with(instructor, [9, 10]).body == anns_plan(open: [10], extra: [10])
+  })
+}
+
+test "a plan doesn't open a date that's already in the term" with scenarios {
+  with_march([1, 2], `{"a": {}}`, ["ann"], instructor => {
+    break_bench(instructor, "a", 1, 1)
+    expect plan_with(instructor, [2]).body == anns_plan(extra: [2])
+  })
+}
+
+const a_then_b = `{"a": {}, "b": {"after": ["a"]}}`
+
+// Ann's pair has booked a and then b on the first two Mondays, and loses the first of those.
+fn with_b_too_soon(days: [Int], scene: fn(TestClient)) {
+  with_march(days, a_then_b, ["ann"], instructor => {
+    ann = log_in("ann")
+    expect ann_books(ann, "a", 1).status() == 200 and ann_books(ann, "b", 8).status() == 200
+    break_bench(instructor, "a", 1, 1)
+    scene(instructor)
+  })
+}
+
+test "a plan keeps a booking if it can, and a rescue waits for a cancellation" with scenarios {
+  with_b_too_soon([1, 8], instructor => {
+    expect plan_with(instructor, [2, 15]).body == anns_plan(open: [2], extra: [2])
+    plan = plan_with(instructor, [15]).body
+    expect plan == anns_plan(open: [15], cancel: ["b"])
+
+    before = everything(instructor)
+    too_soon = instructor.post("/rescue", plan)
+    expect too_soon.status() == 409 and too_soon.text_at("error") == "would_strand"
+    expect too_soon.json_at("stranded") == `{"ann":{"reason":"own_bookings","unavailable":[]}}`
+    expect everything(instructor) == before
+
+    expect instructor.delete("/pairs/ann/bookings/b").status() == 204
+    expect instructor.post("/rescue", plan).status() == 200
+    expect instructor.get("/pairs/ann").json_at("fallback") == `{"a":"2032-03-08","b":"2032-03-15"}`
+  })
+}
+
+test "a plan may be just a cancellation" with scenarios {
+  with_b_too_soon([1, 8, 15], instructor => {
+    expect plan_with(instructor, []).body == anns_plan(cancel: ["b"])
+  })
+}
+
+test "a plan allows for a booking that would stand again" with scenarios {
+  with_march([1, 8, 15], a_then_b, ["ann"], instructor => {
+    expect ann_books(log_in("ann"), "b", 8).status() == 200
+    set_march(instructor, [1, 15], a_then_b)
+    break_bench(instructor, "a", 1, 1)
+    expect plan_with(instructor, [8]).body == anns_plan(open: [8], cancel: ["b"])
+    expect plan_with(instructor, [22]).body == anns_plan(open: [22])
+    expect plan_with(instructor, [8, 22]).body == anns_plan(open: [22])
+  })
+}
+
+test "a plan gives two pairs an afternoon each" with scenarios {
+  with_march([1, 8], `{"a": {}}`, ["ann", "bo"], instructor => {
+    break_bench(instructor, "a", 1, 8)
+    plan = json.decode<Plan>(plan_with(instructor, [16, 17, 18]).body)
+    expect plan.minimal and plan.cancel.is_empty() and plan.open.size == 2
+    expect plan.extra.map((name, dates) => (name, dates.size)) == [("ann", 1), ("bo", 1)]
+    expect (plan.extra["ann"] + plan.extra["bo"]).sorted() == plan.open
+    expect plan.open.all(date => in_2032(16) <= date <= in_2032(18))
+
+    refused = plan_with(instructor, [16])
+    expect refused.status() == 409 and refused.text_at("error") == "no_plan"
+    expect refused.json_at("stranded") == `{"bo":{"reason":"crowded_out","unavailable":[]}}`
+
+    before = everything(instructor)
+    too_few = instructor.post("/rescue", opening([in_2032(15)]))
+    expect too_few.status() == 409 and too_few.text_at("error") == "would_strand"
+    expect everything(instructor) == before
+  })
+}
+
+test "only the instructor gets a plan, and only for dates that could be added" with scenarios {
+  with_ann_stranded(instructor => {
+    expect plan_with(log_in("ann"), [15]).status() == 403
+    late = instructor.post("/rescue/plan", `{"dates": ["2032-03-15", "2020-03-02"]}`)
+    expect late.status() == 409 and late.text_at("error") == "too_late"
+    expect ask_for_plan(instructor, dates_from_april(255)).status() == 400
+    expect ask_for_plan(instructor, dates_from_april(254)).status() == 200
+
+    // Only a stranded pair's list could be added to.
+    enrolment =
+      json.object().put("weekdays", ["monday"]).put("extra", dates_from_april(256)).finish()
+    for (name, status) in [("bo", 200), ("ann", 400)] {
+      expect instructor.put("/pairs/{name}/enrolment", enrolment).status() == 200
+      expect plan_with(instructor, [9]).status() == status
+    }
+  })
+}
+
 test "an outage needs a real bench, and dates in order" with scenarios {
   with_course(instructor => {
     backward = `{"outages": [{"from": "2027-03-08", "through": "2027-03-01"}]}`
@@ -828,6 +969,7 @@ fn set_up_pair(name: Str) -> Customer {
       "/pairs/:pair/password",
       "/pairs/:pair/done/*",
       "POST /rescue",
+      "POST /rescue/plan",
     ],
   }
 }

@@ -6,12 +6,29 @@ import server/http { Request, Response, Staff }
 import server/verbs { Verbs }
 import ./repair { Stranding }
 import ./rescue { Additions, Refusal }
+import ./rescue_plan
 import ./state { State, database }
 import ./term { Name, Now, max_afternoons }
 
 pub fn add_routes(edit router: http.Router<Text>) {
+  router.read("POST /rescue/plan", show_plan)
+
   // A plan for the largest course can come to half a megabyte, or twice that if it's indented.
   router.with(http.Options { max_body: 2_000_000 }, group => group.write("POST /rescue", send))
+}
+
+data Offer is Json { dates: List<Date> }
+
+fn show_plan(_: Staff<Text>, request: Request, offer: Offer) -> Response {
+  moment = Clock.now()
+  database.read(request, state => {
+    now = state.term.local_time(moment)
+    plan = rescue_plan.plan(state.course(), now, state.repaired(now), offer.dates) catch refusal {
+      return respond_to(refusal)
+    }
+
+    http.json_of(200, plan)
+  })
 }
 
 // `cancel` and `minimal` are only here so that a plan can be sent whole.

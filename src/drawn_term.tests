@@ -8,6 +8,8 @@ import ./course { Course, Enrolment, Outage, Outages, Pair, Sessions, Weekday }
 import ./draws { dates, one_of, zones }
 import ./model { benches, pair_names }
 import ./repair { Stranding }
+import ./rescue_model { Emergency }
+import ./rescue_plan { Plan }
 import ./samples { log_in, march }
 import ./term { Experiment, Name, Now, Term }
 import ./timetable { Timetable }
@@ -73,6 +75,73 @@ pub fn play_with_suspensions(seed: u64) -> List<Text> {
   }
 
   run.seen
+}
+
+// Here pairs have few afternoons, and the instructor asks for a plan whenever some are stranded.
+pub fn play_with_rescues(seed: u64) -> List<Text> {
+  var run = Play { rng: random.new(seed), instructor: log_in("fresnel") }
+  run.set_term(draws.term(edit run.rng))
+  for name in pair_names.first_items(run.rng.between(1, 3)) {
+    run.enrol(name, draws.enrolment(edit run.rng))
+  }
+
+  for _ in 0..3 {
+    pair = run.rng.choice(run.course.pairs.keys()) else break
+    experiments = run.course.term.experiments.keys()
+    for experiment in experiments { run.book(pair, experiment) }
+    for experiment in experiments {
+      if run.rng.chance(0.5) { run.suspend(pair, experiment) }
+    }
+
+    run.pass_time(one_of(edit run.rng, [0h, 6h, 24h]))
+    run.rescue()
+  }
+
+  run.seen
+}
+
+// Asks for a plan, has its bookings cancelled in any order, and sends it as it came.
+fn Play.rescue(edit self) {
+  now = @now()
+  var offered = dates.filter(date => now.is_before(date))
+  @rng.shuffle(edit offered)
+  offered.truncate(2)
+
+  stranded = model.strandings(@course, now, @held).keys()
+  emergency = Emergency { course: @course, now, stranded, offered }
+  before = @instructor.get("/timetable").body
+  reply = @instructor.post("/rescue/plan", json.object().put("dates", offered).finish())
+  expect @instructor.get("/timetable").body == before
+  if not emergency.has_plan() {
+    expect reply.status() == 409 and reply.text_at("error") == "no_plan"
+    return @seen.push("rescue: no plan")
+  }
+
+  plan = json.decode<Plan>(reply.body)
+  emergency.check(plan)
+  var steps = rescue_model.steps_of(plan)
+  @rng.shuffle(edit steps)
+  for step in steps {
+    :cancel(pair, experiment) = step else continue
+    refused = @instructor.post("/rescue", reply.body)
+    expect refused.status() == 409 and refused.text_at("error") == "would_strand"
+    widened = rescue_model.after(@course, steps.filter(other => other is not :cancel(_, _)))
+    expect strandings_in(refused) == model.strandings(widened, now, @shown)
+
+    client = if @rng.chance(0.5) { @clients[pair] } else { @instructor }
+    expect client.delete("/pairs/{pair}/bookings/{experiment}").status() == 204
+    @course.pairs[pair].bookings.swap_remove(experiment)
+    @compare_after_change()
+    @seen.push("rescue: cancellation")
+  }
+
+  expect @instructor.post("/rescue", reply.body).body == `{"stranded":{}}`
+  @course = rescue_model.after(@course, steps)
+  expect json.decode<Term>(@instructor.get("/term").body) == @course.term
+  @compare_after_change()
+  expect @shown.size == @course.pairs.size
+  if not plan.open.is_empty() { @seen.push("rescue: open") }
+  if not plan.extra.is_empty() { @seen.push("rescue: extra") }
 }
 
 fn Play.pass_time(edit self, duration: Duration) {

@@ -880,6 +880,17 @@ test "whatever is suspended, a pair can book its fallback by doing as it's told"
   }
 }
 
+test "whoever is stranded, a plan is accepted once its bookings are cancelled" with scenarios {
+  set_time_limit(5m)
+  var seen = Set<Text>()
+  for seed in 0..60 {
+    with_server(() => seen.extend(drawn_term.play_with_rescues(u64(seed))))
+  }
+
+  // There were plans with each kind of step, and emergencies with no plan.
+  expect seen.count(event => event.starts_with("rescue")) == 4
+}
+
 test "a pair can't tell what's been booked on afternoons that it doesn't attend" with scenarios {
   set_time_limit(5m)
   two_worlds.run(with_server, worlds => {

@@ -21,7 +21,7 @@ fn follows(term: Term, later: Name, earlier: Name) -> Bool {
     and experiment.after.any(name => name == earlier or follows(term, name, earlier))
 }
 
-fn has_started(now: Now, date: Date) -> Bool {
+pub fn has_started(now: Now, date: Date) -> Bool {
   date < now.today or (date == now.today and now.has_started)
 }
 

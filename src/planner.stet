@@ -1,7 +1,7 @@
 // Turns a course into numbered tasks for the search, and the search's answer into a timetable.
 import time { Date }
+import ./auction
 import ./course { Course, Pair }
-import ./crowding
 import ./days { Day, Days }
 import ./search { Task }
 import ./term { Name, Now }
@@ -96,23 +96,27 @@ pub fn Planner.propose(self, pairs: [Name], held: Timetable, edit effort: Int) -
   }
 }
 
-// Like `propose`, but keeps half of the effort for another way of showing that there's no
-// timetable.
-pub fn Planner.decide(self, pairs: [Name], held: Timetable, edit effort: Int) -> Proposal {
-  kept = effort / 2
-  effort -= kept
-  proposal = @propose(pairs, held, edit effort)
-  effort += kept
-  if proposal is :undecided and @is_overcrowded(pairs, edit effort) {
-    :impossible
-  } else {
-    proposal
-  }
-}
+// Like `propose`, but goes over to an auction once the search has had its part of the effort.
+pub fn Planner.decide(
+  self,
+  pairs: [Name],
+  held: Timetable,
+  search_effort: Int,
+  edit effort: Int,
+) -> Proposal {
+  var share = search_effort
+  effort -= share
+  proposal = @propose(pairs, held, edit share)
+  effort += share
+  if proposal is not :undecided { return proposal }
 
-// Returns true only if there's no timetable for these pairs.
-pub fn Planner.is_overcrowded(self, pairs: [Name], edit effort: Int) -> Bool {
-  crowding.rules_out(search.narrowed(@tasks_for(pairs, Map())), edit effort)
+  tasks = search.narrowed(@tasks_for(pairs, held))
+  match auction.solve(tasks, edit effort) {
+    :found(days) => :found(@timetable_of(pairs, tasks, days))
+    :impossible => :impossible
+    // There's only effort left if the pairs have too many experiments for an auction.
+    :undecided => if effort > 0 { @propose(pairs, held, edit effort) } else { :undecided }
+  }
 }
 
 pub fn Planner.tasks_for(self, pairs: [Name], held: Timetable) -> List<Task> {

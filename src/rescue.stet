@@ -33,10 +33,8 @@ pub fn carry_out(
 
   proposal = propose_afresh(rescued, now, effort)
   :found(timetable) = proposal else {
-    var effort_left = effort
     is_certain = proposal is :impossible
       or repaired.stranded.any((_, stranding) => stranding.reason is not :undecided)
-      or Planner(rescued, now).is_overcrowded(rescued.pairs.keys(), edit effort_left)
     fail if is_certain { Refusal.would_strand(repaired.stranded) } else { Refusal.undecided }
   }
 
@@ -51,8 +49,8 @@ pub fn carry_out(
 // A rescue's last resort. Each cancellation changes the held timetable, and this search doesn't
 // depend on that. So a plan can be tried against it before its bookings are cancelled.
 pub fn propose_afresh(course: Course, now: Now, effort: Int = max_effort) -> Proposal {
-  var effort_left = effort
-  Planner(course, now).propose(course.pairs.keys(), Map(), edit effort_left)
+  var effort_left = 2 * effort
+  Planner(course, now).decide(course.pairs.keys(), Map(), effort, edit effort_left)
 }
 
 fn Additions.has_started(self, now: Now) -> Bool {

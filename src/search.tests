@@ -1,4 +1,4 @@
-import ./crowding
+import ./auction
 
 // Whether the last task that has a day fits with those before it. Here a task's prerequisites are
 // always earlier in the list.
@@ -162,33 +162,41 @@ test "backtracking alone agrees with brute force on crowded terms" {
   expect found > 10 and impossible > 10  // Both answers were reached by going back.
 }
 
-test "counting never rules out a timetable that exists" {
-  var rng = random.new(6), impossible = 0, ruled_out = 0
+test "an auction agrees with brute force on whether there's a timetable" {
+  var rng = random.new(6), found = 0, impossible = 0, undecided = 0
   for round in 0..2000 {
     tasks = if round % 4 == 0 { crowded_tasks(edit rng) } else { random_tasks(edit rng) }
-    var effort = 20_000, days = List<Day>()
-    is_ruled_out =
-      crowding.rules_out(if rng.chance(0.5) { narrowed(tasks) } else { tasks }, edit effort)
-    if exists_by_brute_force(tasks, edit days) {
-      expect not is_ruled_out
-    } else {
-      impossible += 1
-      if is_ruled_out { ruled_out += 1 }
+    var effort = 100_000, days = List<Day>()
+    match auction.solve(if rng.chance(0.5) { narrowed(tasks) } else { tasks }, edit effort) {
+      :found(timetable) => {
+        expect is_timetable(tasks, timetable)
+        found += 1
+      }
+      :impossible => {
+        expect not exists_by_brute_force(tasks, edit days)
+        impossible += 1
+      }
+      :undecided => undecided += 1
     }
   }
 
-  expect impossible > 500 and ruled_out > impossible * 9 / 10
+  expect found > 500 and impossible > 500 and undecided < 40
 }
 
-// Every pair needs every day, and only half of the benches can come first.
-test "counting rules out a crowded term that the search gives up on" {
-  var tasks = rotation(9, 16, 16), effort = 1_000_000
+// Every pair needs every day, and there's one pair too many for the benches that can come first.
+test "an auction rules out a crowded term that the search gives up on" {
+  var tasks = rotation(6, 8, 8), effort = 1_000_000
   for at, edit task in tasks {
-    if task.bench >= 8 { task.after = [Size(at - task.bench)] }
+    if task.bench >= 5 { task.after = [Size(at - 5)] }
   }
 
   expect solve_within(tasks, effort) is :undecided
-  expect crowding.rules_out(narrowed(tasks), edit effort)
+  expect auction.solve(tasks, edit effort) is :impossible
+}
+
+test "an auction soon gives up on a pair with too many orders to do its experiments in" {
+  var effort = 1_000_000
+  expect auction.solve(rotation(2, 32, 40), edit effort) is :undecided and effort > 900_000
 }
 
 expect solve_within([], 0) == :found([])

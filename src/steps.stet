@@ -44,7 +44,7 @@ pub fn find_cures(
     if not held.has(name) { search.timetable[name] = pair.bookings }
   }
 
-  match search.choose_among(allowed, patience: effort / 4) {
+  match search.choose_among(allowed, patience: effort / 2) {
     :found => {}
     :impossible => return :impossible
     :undecided => return :undecided
@@ -83,16 +83,18 @@ fn StepSearch.overhead(self) -> Int {
 // use up what the easy ones need, so it keeps going back to those that are left, with more
 // patience.
 fn StepSearch.trim(edit self, steps: [Step], spare: Set<Step>) {
-  var patience = 16 * @overhead()
+  var patience = 32 * @overhead()
+  @try_without(steps, spare, patience)
   while @effort > 0 {
     doubtful = steps.filter(step => @best.has(step) and not @needed.has(step))
     if doubtful.is_empty() { return }
-    @try_without(doubtful, spare, patience)
     patience *= 4
+    for step in doubtful { @try_without([step], spare, patience) }
   }
 }
 
 // Tries to do without all of these steps at once, and failing that, without each half.
+// allow(may-not-terminate): each deeper call has half as many steps.
 fn StepSearch.try_without(edit self, steps: [Step], spare: Set<Step>, patience: Int) {
   left = steps.filter(step => @best.has(step))
   if left.is_empty() or @effort <= 0 { return }
@@ -109,6 +111,7 @@ fn StepSearch.try_without(edit self, steps: [Step], spare: Set<Step>, patience: 
 // Looks for a cure among the allowed steps, which then becomes the best. It finds a timetable as if
 // a booking needn't stand again until its steps are `taken`, and keeps the steps which that uses.
 // If those do revive a booking that the timetable ignores, it tries with and without one of them.
+// allow(may-not-terminate): each deeper call has more steps taken, or fewer allowed.
 fn StepSearch.choose_among(
   edit self,
   allowed: Set<Step>,
@@ -157,7 +160,7 @@ fn StepSearch.propose(edit self, allowed: Set<Step>, taken: Set<Step>, patience:
 
   var share = min(patience, @effort)
   @effort -= share + @overhead() + 5 * allowed.size
-  proposal = planner.decide(@course.pairs.keys(), @timetable, edit share)
+  proposal = planner.decide(@course.pairs.keys(), @timetable, share / 8, edit share)
   @effort += share
   proposal
 }

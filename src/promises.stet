@@ -125,6 +125,28 @@ pub spec fn must_follow(term: Term, later: Name, earlier: Name) -> Bool {
   any steps: Steps { follows(term, later, earlier, steps.count) }
 }
 
+pub proof fn order_ignores_afternoons(term: Term, other: Term) {
+  require identical(term.experiments, other.experiments)
+  claim every later: Name, earlier: Name {
+    must_follow(term, later, earlier) == must_follow(other, later, earlier)
+  }
+
+  prove every steps: Steps, later: Name, earlier: Name {
+    follows(term, later, earlier, steps.count) == follows(other, later, earlier, steps.count)
+  } by {
+    chains_ignore_afternoons(term, other, steps.count)
+  }
+}
+
+proof fn chains_ignore_afternoons(term: Term, other: Term, steps: Int) {
+  require identical(term.experiments, other.experiments)
+  claim every later: Name, earlier: Name {
+    follows(term, later, earlier, steps) == follows(other, later, earlier, steps)
+  }
+
+  if steps > 0 { chains_ignore_afternoons(term, other, steps - 1) }
+}
+
 // No upcoming booking comes before that of a prerequisite, or of a prerequisite's prerequisite.
 pub spec fn books_in_order(term: Term, now: Now, pair: Pair) -> Bool {
   every later, date in pair.bookings {

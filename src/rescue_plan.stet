@@ -27,6 +27,21 @@ pub fn plan(
   offered: [Date],
   effort: Int = 8 * max_effort,
 ) -> Plan {
+  claim if succeeds {
+    every step: Step {
+      if result.takes(step) {
+        is_allowed(course, now, shown.stranded.keys(), offered, step)
+      }
+    }
+  }
+
+  // Cancellations may leave any timetable held.
+  claim every held: Timetable {
+    if succeeds and (not result.cancel.is_empty() or identical(held, shown.timetable)) {
+      rescue.carry_out(cancelled(course, result.cancel), now, held, result.additions()) never fails
+    }
+  }
+
   (stranded, dates) = (shown.stranded.keys().sorted(), Set.of(offered).keys().sorted())
   everything = Additions { open: dates, extra: Map.of(stranded, name => (name, copy dates)) }
   _ = rescue.widen(course, now, everything)
@@ -47,8 +62,35 @@ pub fn plan(
   fail Refusal.undecided
 }
 
+spec fn Plan.takes(self, step: Step) -> Bool {
+  match step {
+    :open(date) => @open.has(date)
+    :extra(name, date) => @extra.get(name) is some(dates) and dates.has(date)
+    :cancel(name, experiment) =>
+      @cancel.get(name) is some(experiments) and experiments.has(experiment)
+  }
+}
+
+spec fn is_allowed(
+  course: Course,
+  now: Now,
+  stranded: [Name],
+  offered: [Date],
+  step: Step,
+) -> Bool {
+  match step {
+    :open(date) => offered.has(date)
+    :extra(name, date) => stranded.has(name) and offered.has(date)
+    :cancel(name, experiment) => stranded.has(name)
+      and course.pairs.get(name)?.bookings.get(experiment) is some(date)
+      and (now.today < date or (now.today == date and not now.has_started))
+  }
+}
+
 // In the order that a plan lists them. It leaves out those that would change nothing.
 fn allowed_steps(course: Course, now: Now, stranded: [Name], dates: [Date]) -> Set<Step> {
+  claim every step in result { is_allowed(course, now, stranded, dates, step) }
+
   var allowed = Set<Step>()
   for date in dates {
     if not course.term.afternoons.has(date) { allowed.add(:open(date)) }
@@ -70,6 +112,10 @@ fn allowed_steps(course: Course, now: Now, stranded: [Name], dates: [Date]) -> S
 }
 
 fn write_out(cure: Cure, allowed: Set<Step>) -> Plan {
+  claim every step: Step {
+    if result.takes(step) { allowed.has(step) }
+  }
+
   var written = Plan { open: [], extra: Map(), cancel: Map(), minimal: cure.is_minimal }
   for step in allowed {
     if not cure.steps.has(step) { continue }

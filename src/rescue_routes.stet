@@ -4,11 +4,12 @@ import json { Json, RawJson }
 import time { Date }
 import server/http { Request, Response, Staff }
 import server/verbs { Verbs }
+import ./promises
 import ./repair { Stranding }
 import ./rescue { Additions, Refusal }
 import ./rescue_plan
 import ./state { State, database }
-import ./term { Name, Now, max_afternoons }
+import ./term { Name, Now, Term, max_afternoons }
 
 pub fn add_routes(edit router: http.Router<Text>) {
   router.read("POST /rescue/plan", show_plan)
@@ -51,19 +52,36 @@ fn send(caller: Staff<Text>, request: Request, sent: Sent) -> Response {
       additions.extra[name] = dates
     }
 
+    spec term = state.term
     save(edit state, state.term.local_time(tx.now), additions) catch refusal {
       return respond_to(refusal)
     }
 
+    proof promises.order_ignores_afternoons(term, state.term)
     http.json_of(200, Rescued {})
   })
 }
 
 fn save(edit state: State, now: Now, additions: Additions) {
+  claim keeps_bookings(old state, state)
+  claim identical(state.outages, (old state).outages)
+  claim identical(state.term, Term { ..(old state).term, afternoons: state.term.afternoons })
+
   rescued = rescue.carry_out(state.course(), now, state.repaired(now).timetable, additions)
   state.term = rescued.course.term
-  for name, _ in additions.extra { state.pairs.put(name, rescued.course.pairs[name]) }
+  for name, _ in additions.extra {
+    invariant keeps_bookings(old state, state)
+
+    state.pairs.put(name, rescued.course.pairs[name])
+  }
+
   state.hold(rescued.timetable)
+}
+
+spec fn keeps_bookings(before: State, after: State) -> Bool {
+  every name: Name {
+    identical(after.pairs.row(name)?.bookings, before.pairs.row(name)?.bookings)
+  }
 }
 
 fn respond_to(refusal: Refusal) -> Response {

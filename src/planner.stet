@@ -115,7 +115,8 @@ pub fn Planner.decide(
     :found(days) => :found(@timetable_of(pairs, tasks, days))
     :impossible => :impossible
     // There's only effort left if the pairs have too many experiments for an auction.
-    :undecided => if effort > 0 { @propose(pairs, held, edit effort) } else { :undecided }
+    :undecided if effort > search_effort => @propose(pairs, held, edit effort)
+    :undecided => :undecided
   }
 }
 

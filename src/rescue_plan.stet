@@ -25,7 +25,7 @@ pub fn plan(
   now: Now,
   shown: Repair,
   offered: [Date],
-  effort: Int = 8 * max_effort,
+  effort: Int = 6 * max_effort,
 ) -> Plan {
   claim if succeeds {
     every step: Step {

@@ -1,5 +1,6 @@
 // Runs the built server on the largest course that it allows, and on one that its search can't
-// decide. Prints how long the slower requests take.
+// decide. Prints how long the slower requests take, which is several times longer
+// without --thorough, since the server then isn't optimized.
 import exec
 import json
 import settings
@@ -70,6 +71,12 @@ fn term(afternoons: Int, prerequisite_count: fn(Int) -> Int) -> Text {
   json.object().put("afternoons", dates).object("experiments", experiments).finish()
 }
 
+// A pair needs every afternoon, and only 16 experiments can be done on the first. The search can't
+// see that a 17th pair won't fit, so it spends all of its effort.
+fn crowded_term() -> Text {
+  term(experiment_count, number => if number < 16 { 0 } else { 1 })
+}
+
 fn check_stranded(reply: json.Doc, expected: Int) {
   stranded = reply.at("stranded").entries().count()
   if stranded != expected { panic("{stranded} pairs are stranded, and not {expected}") }
@@ -115,6 +122,44 @@ fn check_the_longest_move_first(instructor: web.Client, name: Text) {
   _ = call(pair, "PUT", "/pairs/{name}/bookings/{long_name(0)}", date)
 }
 
+// Most pairs are stranded, and attend only the few afternoons of the term. So the search for a plan
+// uses all of its effort, and the plan has thousands of steps.
+fn check_the_largest_rescue(instructor: web.Client) {
+  (names, dates) =
+    (List.filled_by(pair_count, long_name), List.filled_by(afternoon_count, afternoon))
+  enrolment =
+    json.object().put("weekdays", List<Text>()).put("extra", dates[..experiment_count]).finish()
+  for name in names {
+    _ = call(instructor, "PUT", "/pairs/{name}/enrolment", enrolment)
+  }
+
+  for bench in names[..experiment_count] {
+    _ = call(instructor, "PUT", "/benches/{bench}", `{"outages": []}`)
+  }
+
+  check_stranded(call(instructor, "PUT", "/term", crowded_term()), pair_count - 16)
+
+  _ = call(instructor, "POST", "/rescue/plan", `{"dates": []}`, 409)
+  _ = call(instructor, "POST", "/rescue", `{}`, 409)
+  plan = call(instructor, "POST", "/rescue/plan", json.object().put("dates", dates).finish())
+  for name, benches in plan.at("cancel").decode<Map<Text, List<Text>>>() {
+    for bench in benches {
+      _ = call(instructor, "DELETE", "/pairs/{name}/bookings/{bench}", "", 204)
+    }
+  }
+
+  check_stranded(call(instructor, "POST", "/rescue", plan.root().json()), 0)
+  check_stranded(call(instructor, "GET", "/timetable", ""), 0)
+
+  // No plan could be longer than this.
+  longest = json.object()
+    .put("open", dates)
+    .put("extra", Map.of(names, name => (name, copy dates)))
+    .put("cancel", Map.of(names, name => (name, copy names[..experiment_count])))
+    .put("minimal", false)
+  check_stranded(call(instructor, "POST", "/rescue", json.pretty(longest.finish())), 0)
+}
+
 fn main() {
   var server = start()
   instructor = log_in("fresnel")
@@ -148,13 +193,11 @@ fn main() {
 
   check_stranded(call(instructor, "PUT", "/benches/{bench}", `{"outages": []}`), 0)
 
-  // Now a pair needs every afternoon, and only 16 experiments can be done on the first. The search
-  // can't see that a 17th pair won't fit, so it spends all of its effort.
-  crowded = term(experiment_count, number => if number < 16 { 0 } else { 1 })
-  check_stranded(call(instructor, "PUT", "/term", crowded), pair_count - 16)
+  check_stranded(call(instructor, "PUT", "/term", crowded_term()), pair_count - 16)
 
   check_stranded(call(instructor, "PUT", "/term", term(afternoon_count, number => number)), 0)
   check_the_longest_move_first(instructor, name)
+  check_the_largest_rescue(instructor)
 
   if exec.stop(server, :term, 10s) is not :exited(0) { panic("the server didn't stop cleanly") }
 }

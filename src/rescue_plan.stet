@@ -1,7 +1,7 @@
 // Works out which of the offered dates, and which cancellations, would let every pair finish.
 import json { Json }
 import time { Date }
-import ./course { Course }
+import ./course { Course, Pair }
 import ./planner { max_effort }
 import ./repair { Repair, repair }
 import ./rescue { Additions, Refusal }
@@ -137,10 +137,34 @@ fn will_be_accepted(course: Course, now: Now, held: Timetable, proposed: Plan) -
     or rescue.propose_afresh(rescued, now) is :found(_)
 }
 
-fn cancelled(take course: Course, bookings: Map<Name, List<Name>>) -> Course {
-  for name, experiments in bookings {
-    for experiment in experiments { course.pairs[name].bookings.swap_remove(experiment) }
+fn cancelled(course: Course, bookings: Map<Name, List<Name>>) -> Course {
+  claim identical(result.term, course.term) and identical(result.outages, course.outages)
+  claim every name: Name { result.pairs.has(name) == course.pairs.has(name) }
+  claim every name, was in course.pairs {
+    loses_only(was, result.pairs[name], bookings.get(name) else [])
   }
 
-  course
+  var after = course
+  for name, experiments in bookings {
+    invariant identical(after.term, course.term) and identical(after.outages, course.outages)
+    invariant every other: Name { after.pairs.has(other) == course.pairs.has(other) }
+    invariant every other, was in course.pairs {
+      if bookings.has(other) and not _rest.has(other) {
+        loses_only(was, after.pairs[other], bookings[other])
+      } else {
+        identical(after.pairs[other], was)
+      }
+    }
+
+    after.pairs[name].bookings.retain((experiment, _) => not experiments.has(experiment))
+  }
+
+  after
+}
+
+spec fn loses_only(before: Pair, after: Pair, experiments: [Name]) -> Bool {
+  identical(after, Pair { ..before, bookings: after.bookings }) and every experiment: Name {
+    after.bookings.get(experiment)
+      == if experiments.has(experiment) { none } else { before.bookings.get(experiment) }
+  }
 }

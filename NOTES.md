@@ -76,3 +76,4 @@ or cancels one of the two, and `move_first` leaves them out unless they clash wi
   stranded pair, and all of those pairs' bookings that haven't started cancelled.
 - A rescue's faults are reported in this order: an unknown pair, a date that has started, and too many
   dates. A date that has started gets `too_late` even if it's already there.
+- A date that's repeated in a rescue or an offer counts once. A rescue's body may be up to 2 MB.

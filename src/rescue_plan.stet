@@ -47,6 +47,12 @@ pub fn plan(
   _ = rescue.widen(course, now, everything)
 
   allowed = allowed_steps(course, now, stranded, dates)
+
+  // The claim about a plan's steps is proved without this, but only by a long search.
+  prove every step in allowed {
+    is_allowed(course, now, shown.stranded.keys(), offered, step)
+  }
+
   cures = match steps.find_cures(course, now, shown.timetable, allowed, effort) {
     :found(found) => found
     :impossible =>

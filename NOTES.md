@@ -1,9 +1,12 @@
 # Notes
 
 ## Open questions
-- **Whose `extra` lists count towards the limit of 256 when a rescue is planned?** Only those of the
-  stranded pairs do, since a plan adds to no others. Every offered date counts for each of them, even
-  one that it attends anyway.
+- **Is it right that a pair with a fallback can't always book the rest of it?** The ticket names only
+  the `stranded` refusal, but booking would sometimes break a rule below, and then the rule wins. The
+  request gets a single booking's 409, and books nothing:
+  - `pair_busy` or `out_of_order`, if a suspended booking of the pair's is on one of those dates, or
+    out of order with one (rules 3 and 4).
+  - `would_strand`, or `undecided` if the search gives up, while another pair can't finish (rule 1).
 
 ## Rules that must always hold
 1. Our choice is confirmed only when there's a timetable in which every unfinished pair finishes.
@@ -25,6 +28,9 @@
     else has changed and no afternoon has started or day ended.
 12. Neither planning a rescue nor carrying it out moves or removes a booking, and planning changes
     nothing.
+13. When we book the rest of our fallback, each booking is on the date that it showed just before.
+14. That request makes all of those bookings or none, and a refusal changes nothing.
+15. It never moves or removes a booking, ours or anyone's.
 
 Rules 8 and 9 have one limit: they can fail for a pair whose bookings are already out of order with
 each other. No request can make them so, but an early version could save them, and a clock that's set
@@ -51,6 +57,11 @@ or cancels one of the two, and `move_first` leaves them out unless they clash wi
   whether or not other dates are safe or other pairs are stranded. A booking whose day has gone by
   bars nothing, but today's does until midnight. The instructor sees the same list.
 - A stranded pair keeps its bookings, and has no fallback.
+- Booking the rest of a fallback makes ordinary bookings, and passes over each experiment that has
+  one, even if that's missed or suspended. A stranded pair is refused even with nothing to book. Any
+  other pair with nothing to book gets an empty `booked`, whoever is stranded, and nothing changes.
+- That request's faults are reported in this order: the pair is stranded, its own bookings are in the
+  way, and another pair couldn't finish.
 - When not everyone fits, pairs whose plans still work come first, then those whose plans were
   disturbed, and then those that had none. Ties go by name. That needn't strand the fewest pairs.
   Having less to do, as after a sign-off, doesn't disturb a plan.
@@ -74,6 +85,8 @@ or cancels one of the two, and `move_first` leaves them out unless they clash wi
   other offered dates. It needn't have the fewest steps.
 - The `stranded` of `no_plan` is as it would be with every offered date opened and given to each
   stranded pair, and all of those pairs' bookings that haven't started cancelled.
+- In planning a rescue, only stranded pairs' `extra` lists count towards the limit of 256. Every
+  offered date counts for each of them, even one that it attends anyway.
 - A rescue's faults are reported in this order: an unknown pair, a date that has started, and too many
   dates. A date that has started gets `too_late` even if it's already there.
 - A date that's repeated in a rescue or an offer counts once. A rescue's body may be up to 2 MB.

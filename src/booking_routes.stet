@@ -93,6 +93,7 @@ fn confirm(edit state: State, now: Now, choice: Choice) {
 
 fn error_for(refusal: Refusal) -> error.Error {
   match refusal {
+    :stranded => error.conflict("The pair is stranded, so it has no fallback.", code: "stranded")
     :too_late => error.conflict("That afternoon has already started.", code: "too_late")
     :bench_taken => error.conflict("Another pair has booked that session.", code: "bench_taken")
     :obstacle(obstacle) => error.conflict(explain(obstacle), code: "{obstacle}")

@@ -1,6 +1,6 @@
-// Decides whether a pair may have the session that it picks, and which others it could have.
+// Decides whether a pair may have the sessions that it picks, and which others it could have.
 import time { Date }
-import ./course { Contradiction, Course, Obstacle }
+import ./course { Contradiction, Course, Obstacle, Sessions }
 import ./planner { Planner, max_effort }
 import ./promises
 import ./term { Name, Now }
@@ -9,6 +9,7 @@ import ./timetable { Timetable, passes_check }
 pub data Choice { pair: Name, experiment: Name, date: Date }
 
 pub type Refusal =
+  | stranded
   | too_late
   | bench_taken
   | obstacle(Obstacle)
@@ -40,21 +41,56 @@ pub fn choose(
   }
 
   booked = with_booking(course, now, choice)
+  timetable = full_timetable(booked, now, held, effort)
+  prove timetable.has(choice.pair)
+  prove promises.keeps_choices(booked, now, timetable)
+  Confirmation { course: booked, timetable }
+}
+
+// The sessions of the pair's fallback whose experiments it has no booking for.
+pub fn rest_of_fallback(course: Course, shown: Timetable, name: Name) -> Sessions {
+  require course.pairs.has(name)
+
+  fallback = shown.get(name) else fail Refusal.stranded
+  fallback.filter((experiment, _) => not course.pairs[name].bookings.has(experiment))
+}
+
+// Books all of those sessions together, or fails with a Refusal.
+pub fn choose_the_rest(
+  course: Course,
+  now: Now,
+  shown: Timetable,
+  name: Name,
+  effort: Int = max_effort,
+) -> Confirmation {
+  require course.pairs.has(name)
+
+  var pair = course.pairs[name]
+  for experiment, date in rest_of_fallback(course, shown, name) { pair.bookings[experiment] = date }
+
+  // A fallback keeps clear of everything but the pair's own suspended bookings.
+  if pair.contradiction(course.term, now) is some(found) { fail Refusal.contradiction(found) }
+
+  var booked = course
+  booked.pairs[name] = pair
+  Confirmation { course: booked, timetable: full_timetable(booked, now, shown, effort) }
+}
+
+// A timetable in which every pair finishes. If the held one is that already, it takes no effort.
+fn full_timetable(course: Course, now: Now, held: Timetable, effort: Int) -> Timetable {
   var effort_left = effort
-  timetable = match Planner(booked, now).propose(booked.pairs.keys(), held, edit effort_left) {
+  timetable = match Planner(course, now).propose(course.pairs.keys(), held, edit effort_left) {
     :found(proposed) => proposed
     :impossible => fail Refusal.would_strand
     :undecided => fail Refusal.undecided
   }
 
   is_full = course.pairs.all((name, _) => timetable.has(name))
-  if not (is_full and passes_check(booked, now, timetable)) {
+  if not (is_full and passes_check(course, now, timetable)) {
     panic("the search proposed a bad timetable")
   }
 
-  prove timetable.has(choice.pair)
-  prove promises.keeps_choices(booked, now, timetable)
-  Confirmation { course: booked, timetable }
+  timetable
 }
 
 // Makes the booking, unless it's wrong for a reason that takes no search to see.

@@ -38,6 +38,16 @@ test "a pair can get ahead of the others in a term that's half empty" {
   expect choose(course, morning_of(1), held, choice).timetable.size == 100
 }
 
+test "the rest of a fallback waits for a timetable that includes a pair which was left out" {
+  (course, now) = (two_pairs([1, 8, 15, 22]), morning_of(1))
+  shown = repair(course, now, Map()).timetable.filter((name, _) => name == "ann")
+  expect choose_the_rest(course, now, shown, "bo") fails Refusal.stranded
+  expect choose_the_rest(course, now, shown, "ann", 0) fails Refusal.undecided
+
+  confirmed = choose_the_rest(course, now, shown, "ann")
+  expect confirmed.course.pairs["ann"].bookings == shown["ann"] and confirmed.timetable.has("bo")
+}
+
 // The rest compares whole terms with the plain model. It needs no server, so it gets through far
 // more of them than drawn_term.tests does.
 
@@ -97,6 +107,34 @@ fn check_fallback(course: Course, now: Now, held: Timetable, pair: Name) {
   }
 }
 
+// The rest of a fallback is refused only if the model objects. Otherwise it takes no search, and
+// nobody's fallback moves.
+fn check_the_rest(course: Course, now: Now, shown: Timetable, pair: Name) {
+  fallback = shown.get(pair) else {
+    expect rest_of_fallback(course, shown, pair) fails Refusal.stranded
+    return
+  }
+
+  rest = model.rest_of(course, pair, fallback)
+  expect rest_of_fallback(course, shown, pair) == rest
+  if rest.is_empty() { return }
+
+  objections = model.objections_to_all(course, now, pair, rest)
+  if objections.is_empty() {
+    var booked = copy course
+    for experiment, date in rest { booked.pairs[pair].bookings[experiment] = date }
+    expect choose_the_rest(course, now, shown, pair, effort: 0)
+      == Confirmation { course: booked, timetable: shown }
+  } else if objections.has("would_strand") {
+    expect choose_the_rest(course, now, shown, pair) fails Refusal.would_strand
+  } else if objections.has("pair_busy") {
+    expect choose_the_rest(course, now, shown, pair) fails Refusal.contradiction(:pair_busy)
+  } else {
+    expect objections.has("out_of_order")
+    expect choose_the_rest(course, now, shown, pair) fails Refusal.contradiction(:out_of_order)
+  }
+}
+
 fn play_term(edit rng: random.Rng, edit seen: Map<Text, Int>) {
   var course = Course { term: draws.term(edit rng) }, held: Timetable = Map(), half_days = 0
   for name in pair_names {
@@ -118,6 +156,7 @@ fn play_term(edit rng: random.Rng, edit seen: Map<Text, Int>) {
 
     pair = rng.choice(course.pairs.keys()) else continue
     if repaired.stranded.is_empty() { check_fallback(course, now, held, pair) }
+    check_the_rest(course, now, held, pair)
 
     experiment = rng.choice(course.term.experiments.keys()) else continue
     safe = safe_dates(course, now, held, pair, experiment)

@@ -2,7 +2,7 @@
 // and calls none of the code that it's compared with. Its answers are the API's own words.
 import time { Date }
 import ./choices { Choice }
-import ./course { Course, Pair, Weekday }
+import ./course { Course, Pair, Sessions, Weekday }
 import ./repair { Stranding }
 import ./term { Name, Now, Term }
 import ./timetable { Timetable }
@@ -144,6 +144,27 @@ pub fn objections(take course: Course, now: Now, choice: Choice) -> List<Text> {
   }
 
   found
+}
+
+// Each experiment that the pair still needs and has no booking for, on its fallback date.
+pub fn rest_of(course: Course, pair: Name, fallback: Sessions) -> Sessions {
+  record = course.pairs[pair]
+  unbooked =
+    benches.filter(name => needs(course.term, record, name) and not record.bookings.has(name))
+  Map.of(unbooked, name => (name, fallback[name]))
+}
+
+// Every true reason to refuse these sessions together.
+pub fn objections_to_all(
+  take course: Course,
+  now: Now,
+  pair: Name,
+  sessions: Sessions,
+) -> List<Text> {
+  for experiment, date in sessions { course.pairs[pair].bookings[experiment] = date }
+  sessions.keys().flat_map(experiment => {
+    objections(course, now, Choice { pair, experiment, date: sessions[experiment] })
+  })
 }
 
 // The pair's bookings for other experiments that bar it from this session, sorted.

@@ -7,13 +7,14 @@ import server/verbs { Verbs }
 import ./access
 import ./changes
 import ./choices { Choice, Confirmation, Refusal }
-import ./course { Obstacle }
+import ./course { Obstacle, Sessions }
 import ./promises
 import ./state { State, database }
 import ./term { Name, Now }
 
 pub fn add_routes(edit router: http.Router<Text>) {
   router.read("GET /pairs/:pair/options/:experiment", show_options)
+  router.write("POST /pairs/:pair/bookings", book_the_rest)
   router.write("PUT /pairs/:pair/bookings/:experiment", book)
   router.write("DELETE /pairs/:pair/bookings/:experiment", cancel)
 }
@@ -89,6 +90,33 @@ fn confirm(edit state: State, now: Now, choice: Choice) {
   confirmation = decide(state, now, choice) catch refusal { fail error_for(refusal) }
   state.pairs.put(choice.pair, confirmation.course.pairs[choice.pair])
   state.hold(confirmation.timetable)
+}
+
+data Booked is Json { booked: Sessions }
+
+fn book_the_rest(caller: SignedIn<Text>, request: Request, pair: Name) -> Response {
+  database.write(request, caller, (state, tx) => {
+    access.check_may_choose(state, pair, tx)
+    booked = confirm_the_rest(edit state, state.term.local_time(tx.now), pair) catch refusal {
+      fail error_for(refusal)
+    }
+
+    http.json_of(200, Booked { booked })
+  })
+}
+
+// Books the rest of the fallback that the pair is shown at this time, and returns those sessions.
+fn confirm_the_rest(edit state: State, now: Now, pair: Name) -> Sessions {
+  (course, shown) = (state.course(), state.repaired(now).timetable)
+  rest = choices.rest_of_fallback(course, shown, pair)
+
+  // With nothing to book, it doesn't matter whether the other pairs can finish.
+  if rest.is_empty() { return rest }
+
+  confirmation = choices.choose_the_rest(course, now, shown, pair)
+  state.pairs.put(pair, confirmation.course.pairs[pair])
+  state.hold(confirmation.timetable)
+  rest
 }
 
 fn error_for(refusal: Refusal) -> error.Error {

@@ -100,6 +100,55 @@ pub fn play_with_rescues(seed: u64) -> List<Text> {
   run.seen
 }
 
+// Here pairs book some sessions, lose some of those, and then ask for the rest of their fallback.
+pub fn play_with_fallbacks(seed: u64) -> List<Text> {
+  var run = Play { rng: random.new(seed), instructor: log_in("fresnel") }
+  run.set_term(draws.term(edit run.rng))
+  for name in pair_names.first_items(run.rng.between(1, 3)) {
+    run.enrol(name, draws.enrolment(edit run.rng))
+  }
+
+  for _ in 0..4 {
+    pair = run.rng.choice(run.course.pairs.keys()) else break
+    for experiment in run.course.term.experiments.keys() {
+      if run.rng.chance(0.4) { run.book(pair, experiment) }
+      if run.rng.chance(0.6) { run.suspend(pair, experiment) }
+    }
+
+    run.pass_time(one_of(edit run.rng, [0h, 6h, 24h]))
+    run.book_the_rest(pair)
+    run.take_a_step()
+  }
+
+  run.seen
+}
+
+fn Play.book_the_rest(edit self, pair: Name) {
+  (before, shown) = (@instructor.get("/timetable").body, copy @shown)
+  rest = shown.get(pair).map(fallback => model.rest_of(@course, pair, fallback))
+  objections: List<Text> = match rest {
+    some(sessions) => model.objections_to_all(@course, @now(), pair, sessions)
+    none => ["stranded"]
+  }
+
+  reply = @clients[pair].post("/pairs/{pair}/bookings", "")
+  if rest is some(sessions) and objections.is_empty() {
+    expect reply.status() == 200 and json.decode<Sessions>(reply.json_at("booked")) == sessions
+    @seen.push("the rest: booked {sessions.size}")
+    for experiment, date in sessions { @course.pairs[pair].bookings[experiment] = date }
+    if not sessions.is_empty() {
+      @compare_after_change()
+      expect @shown == shown
+      return
+    }
+  } else {
+    expect reply.status() == 409 and objections.has(reply.text_at("error"))
+    @seen.push("the rest: {reply.text_at("error")}")
+  }
+
+  expect @instructor.get("/timetable").body == before
+}
+
 // Asks for a plan, has its bookings cancelled in any order, and sends it as it came.
 fn Play.rescue(edit self) {
   now = @now()

@@ -946,6 +946,47 @@ test "the fallback that's booked is the one shown after an afternoon has gone by
   })
 }
 
+test "of simultaneous requests for the rest, each session is booked once" with scenarios {
+  with_march([1, 8], any_order, ["ann", "bo"], instructor => {
+    names = ["ann", "bo", "ann"]
+    (clients, before) = (names.map(name => log_in(name)), instructor.get("/timetable"))
+    replies =
+      simulate(only: [], () => tasks.map_index(3, at => book_the_rest(clients[at], names[at])))
+    booked = replies.map(reply => reply.json_at("booked"))
+    expect booked[1] == before.json_at("pairs.bo.fallback")
+    expect [booked[0], booked[2]].sorted() == [before.json_at("pairs.ann.fallback"), `{}`]
+  })
+}
+
+test "whatever fails, and whatever another pair picks, the rest is booked whole or not at all"
+    with scenarios {
+  with_march([1, 8], any_order, ["ann", "bo"], instructor => {
+    (ann, bo) = (log_in("ann"), log_in("bo"))
+    wanted = json.object().put("date", ann.get("/pairs/ann").text_at("fallback.a")).finish()
+    replies = simulate(() => tasks.map_index(2, turn => {
+      if turn == 0 { book_the_rest(ann, "ann") } else { bo.put("/pairs/bo/bookings/a", wanted) }
+    }))
+
+    // Bo's choice either swaps the two fallbacks first, or finds the bench taken.
+    expect instructor.get("/timetable").json_at("stranded") == `{}`
+    record = ann.get("/pairs/ann")
+    if replies[0].end is :status(200) or record.json_at("bookings") != `{}` {
+      for name in ["a", "b"] {
+        expect record.text_at("bookings.{name}.date") == record.text_at("fallback.{name}")
+      }
+    }
+
+    expect replies[0].end is not :status(409)
+    if replies[0].end is :status(200) {
+      expect replies[0].json_at("booked") == record.json_at("fallback")
+    }
+
+    if replies[1].end is :status(200) {
+      expect bo.get("/pairs/bo").text_at("bookings.a.date") == replies[1].text_at("date")
+    }
+  })
+}
+
 test "an outage needs a real bench, and dates in order" with scenarios {
   with_course(instructor => {
     backward = `{"outages": [{"from": "2027-03-08", "through": "2027-03-01"}]}`
@@ -1067,6 +1108,17 @@ test "whoever is stranded, a plan is accepted once its bookings are cancelled" w
 
   // There were plans with each kind of step, and emergencies with no plan.
   expect seen.count(event => event.starts_with("rescue")) == 4
+}
+
+test "whatever has happened, the rest of a fallback is booked as the model says" with scenarios {
+  set_time_limit(5m)
+  var seen = Set<Text>()
+  for seed in 0..100 {
+    with_server(() => seen.extend(drawn_term.play_with_fallbacks(u64(seed))))
+  }
+
+  // From none to three sessions were booked, and there was each refusal but `undecided`.
+  expect seen.count(event => event.starts_with("the rest")) == 8
 }
 
 test "a pair can't tell what's been booked on afternoons that it doesn't attend" with scenarios {

@@ -122,6 +122,28 @@ fn check_the_longest_move_first(instructor: web.Client, name: Text) {
   _ = call(pair, "PUT", "/pairs/{name}/bookings/{long_name(0)}", date)
 }
 
+// In the crowded term, it takes a long repair to find a pair's fallback, and most pairs have none.
+fn check_a_refusal_of_the_rest(instructor: web.Client) {
+  stranded =
+    call(instructor, "GET", "/timetable", "").at("stranded").decode<Map<Text, json.RawJson>>()
+  names = List.filled_by(pair_count, long_name)
+  name = names.first_where(name => not stranded.has(name)) else panic("every pair is stranded")
+  refusal = call(log_in(name), "POST", "/pairs/{name}/bookings", "", 409)
+  if refusal.at("error").text() != "would_strand" { panic("the reason is wrong") }
+}
+
+// A pair with no bookings books every experiment in one request, and then cancels each.
+fn check_the_longest_fallback(name: Text) {
+  pair = log_in(name)
+  fallback = call(pair, "GET", "/pairs/{name}", "").at("fallback").decode<Map<Text, Date>>()
+  booked = call(pair, "POST", "/pairs/{name}/bookings", "").at("booked").decode<Map<Text, Date>>()
+  if booked != fallback or booked.size != experiment_count { panic("that isn't the fallback") }
+
+  for bench, _ in booked {
+    _ = call(pair, "DELETE", "/pairs/{name}/bookings/{bench}", "", 204)
+  }
+}
+
 // Most pairs are stranded, and attend only the few afternoons of the term. So the search for a plan
 // uses all of its effort, and the plan has thousands of steps.
 fn check_the_largest_rescue(instructor: web.Client) {
@@ -194,8 +216,10 @@ fn main() {
   check_stranded(call(instructor, "PUT", "/benches/{bench}", `{"outages": []}`), 0)
 
   check_stranded(call(instructor, "PUT", "/term", crowded_term()), pair_count - 16)
+  check_a_refusal_of_the_rest(instructor)
 
   check_stranded(call(instructor, "PUT", "/term", term(afternoon_count, number => number)), 0)
+  check_the_longest_fallback(long_name(0))
   check_the_longest_move_first(instructor, name)
   check_the_largest_rescue(instructor)
 

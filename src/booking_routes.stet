@@ -107,6 +107,36 @@ fn book_the_rest(caller: SignedIn<Text>, request: Request, pair: Name) -> Respon
 
 // Books the rest of the fallback that the pair is shown at this time, and returns those sessions.
 fn confirm_the_rest(edit state: State, now: Now, pair: Name) -> Sessions {
+  claim if fails { identical(state, old state) }
+
+  // What's returned is what the fallback showed for each experiment that had no booking.
+  claim if succeeds {
+    (old state).repaired(now).timetable.get(pair) is some(fallback) and every experiment: Name {
+      result.get(experiment)
+        == if booking(old state, pair, experiment) is none {
+          fallback.get(experiment)
+        } else {
+          none
+        }
+    }
+  }
+
+  // Those are the only new bookings, and nobody's has moved or gone.
+  claim if succeeds {
+    every name: Name, experiment: Name {
+      booking(state, name, experiment)
+        == (booking(old state, name, experiment)
+          else if name == pair { result.get(experiment) } else { none })
+    }
+  }
+
+  // The pair isn't left with an experiment that it still has to book.
+  claim if succeeds {
+    state.pairs.row(pair) is some(record) and every experiment, _ in state.term.experiments {
+      if promises.is_outstanding(record, experiment) { record.bookings.has(experiment) }
+    }
+  }
+
   (course, shown) = (state.course(), state.repaired(now).timetable)
   rest = choices.rest_of_fallback(course, shown, pair)
 
@@ -117,6 +147,10 @@ fn confirm_the_rest(edit state: State, now: Now, pair: Name) -> Sessions {
   state.pairs.put(pair, confirmation.course.pairs[pair])
   state.hold(confirmation.timetable)
   rest
+}
+
+spec fn booking(state: State, pair: Name, experiment: Name) -> Date? {
+  state.pairs.row(pair)?.bookings.get(experiment)
 }
 
 fn error_for(refusal: Refusal) -> error.Error {

@@ -1,6 +1,6 @@
 // Decides whether a pair may have the sessions that it picks, and which others it could have.
 import time { Date }
-import ./course { Contradiction, Course, Obstacle, Sessions }
+import ./course { Contradiction, Course, Obstacle, Pair, Sessions }
 import ./planner { Planner, max_effort }
 import ./promises
 import ./term { Name, Now }
@@ -50,6 +50,17 @@ pub fn choose(
 // The sessions of the pair's fallback whose experiments it has no booking for.
 pub fn rest_of_fallback(course: Course, shown: Timetable, name: Name) -> Sessions {
   require course.pairs.has(name)
+  claim succeeds == shown.has(name)
+  claim if succeeds {
+    every experiment: Name {
+      result.get(experiment)
+        == if course.pairs[name].bookings.has(experiment) {
+          none
+        } else {
+          shown[name].get(experiment)
+        }
+    }
+  }
 
   fallback = shown.get(name) else fail Refusal.stranded
   fallback.filter((experiment, _) => not course.pairs[name].bookings.has(experiment))
@@ -64,9 +75,34 @@ pub fn choose_the_rest(
   effort: Int = max_effort,
 ) -> Confirmation {
   require course.pairs.has(name)
+  claim if succeeds { promises.is_sound(result.course, now, result.timetable) }
+  claim if succeeds {
+    every other, _ in course.pairs { promises.finishes(result.course, result.timetable, other) }
+  }
+
+  claim if succeeds {
+    shown.get(name) is some(fallback) and only_fills_in(name, fallback, course, result.course)
+  }
+
+  claim if succeeds {
+    promises.books_one_bench_a_day(result.course.pairs[name])
+      and promises.books_in_order(course.term, now, result.course.pairs[name])
+  }
 
   var pair = course.pairs[name]
-  for experiment, date in rest_of_fallback(course, shown, name) { pair.bookings[experiment] = date }
+  sessions = rest_of_fallback(course, shown, name)
+  for experiment, date in sessions {
+    invariant every bench: Name {
+      pair.bookings.get(bench)
+        == if sessions.has(bench) and not _rest.has(bench) {
+          sessions.get(bench)
+        } else {
+          course.pairs[name].bookings.get(bench)
+        }
+    }
+
+    pair.bookings[experiment] = date
+  }
 
   // A fallback keeps clear of everything but the pair's own suspended bookings.
   if pair.contradiction(course.term, now) is some(found) { fail Refusal.contradiction(found) }
@@ -74,6 +110,21 @@ pub fn choose_the_rest(
   var booked = course
   booked.pairs[name] = pair
   Confirmation { course: booked, timetable: full_timetable(booked, now, shown, effort) }
+}
+
+// The pair keeps its bookings, and has the fallback's dates for the rest. All else is as it was.
+spec fn only_fills_in(name: Name, fallback: Sessions, before: Course, after: Course) -> Bool {
+  identical(after.term, before.term)
+    and identical(after.outages, before.outages)
+    and (every other: Name {
+      other == name or identical(after.pairs.get(other), before.pairs.get(other))
+    })
+    and before.pairs.get(name) is some(was)
+    and after.pairs.get(name) is some(pair)
+    and identical(pair, Pair { ..was, bookings: pair.bookings })
+    and every experiment: Name {
+      pair.bookings.get(experiment) == (was.bookings.get(experiment) else fallback.get(experiment))
+    }
 }
 
 // A timetable in which every pair finishes. If the held one is that already, it takes no effort.

@@ -5,7 +5,7 @@ import ./course { Course, Pair }
 import ./term { Name, Now, Term }
 import ./timetable { Timetable }
 
-spec fn is_outstanding(pair: Pair, experiment: Name) -> Bool {
+pub spec fn is_outstanding(pair: Pair, experiment: Name) -> Bool {
   is_required = match pair.enrolment.required {
     some(required) => required.has(experiment)
     none => true

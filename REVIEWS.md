@@ -74,3 +74,53 @@ README.md or NOTES.md names each of these, so they aren't counted as bugs.
 - **Rescues of 100 pairs often aren't `minimal`.** With 8 benches, 24 weeks, half of the pairs
   booked and a bench out for four weeks, all 25 plans for stranded pairs had `minimal` false.
   They cancelled 2 to 41 bookings, and the instructor can't tell which have to go.
+
+## 2027-01-08, at cb793d6
+
+The code is the same as in the review above, so its two bugs stand. This one looked elsewhere, over HTTP:
+
+- Whole terms as the days go by, on a scratch copy whose clock could be set. About 3,800 drawn terms of
+  three pairs agreed with a new brute-force model, through missed sessions, sign-offs, outages and
+  rescues. In about 630 roomy terms of 12 to 60 pairs, everyone finished and nobody was ever stranded.
+  One date in one of them got `undecided`, and wasn't shown to be safe.
+- About 1,500 rescue plans for fully booked courses of 10 to 45 pairs. None got `undecided`, and
+  offering a dropped week again never cancelled a booking. The largest course, fully booked and with
+  every list full, answered each request in about a second or less.
+- Bookings racing with outages, term changes, rescues and withdrawals, through kills and restarts.
+- Data files cut short, altered, missing, linked, replaced while in use, opened by two servers, and
+  saved by the first version. Only a journal cut short after a kill lost a change, and the log said so.
+- Odd passwords, resets, a second instructor, idempotency keys, misspelt fields, ties between names of
+  different lengths, every time zone, and README.md's example. Thirteen zone names differed from an older
+  copy of the tz database (2025b, where the program has 2026f).
+
+### Bug
+
+**One pair's out-of-order bookings block the instructor's changes for everyone.** This is rare, since
+it takes data from an early version, or a clock that's set back. NOTES.md allows for both.
+
+Build 09339c5, and set a term of the eight Mondays from 2032-03-01, with a before b, and b before c.
+Enrol ann and bo, on Mondays. Ann books c on 03-15, c is broken on 03-15 alone, and she books a on
+03-22. Start today's build on that data. Bo books a on 03-01. Then send `PUT /benches/a` with an outage
+on 03-01 alone, and `PUT /pairs/bo/done/a`.
+
+- *Right:* both are saved. NOTES.md refuses an instructor's change only "if it contradicts a pair's
+  record", and neither does. It and README.md say that such bookings hold up that pair's own choices.
+- *Seen:* both get 409 `out_of_order`, with `"pair": "ann"`. So do enrolling a pair, withdrawing bo, and
+  sending the same term again. Bo's session at the broken bench stays `confirmed`. Cancelling ann's
+  booking for c clears it.
+
+On the scratch copy, setting the clock back past midnight to revive a missed booking blocked another
+pair's sign-off in the same way, until midnight came again.
+
+### For the owner to decide
+
+- **Taking an experiment out of the term forgets that its bench is broken.** Break a from 03-01 until
+  further notice, send the term without a, and then send it with a again. `GET /benches` has no outage,
+  and ann's choice of a on 03-01 is confirmed. Sign-offs for a do come back. No reply or page mentions it.
+- **An instructor's access can't be taken away.** Restarting with a new `INSTRUCTOR_PASSWORD` silently
+  keeps the old one. A new `INSTRUCTOR_NAME` adds a second instructor, and the first one's password and
+  token still work. No route lets one remove or reset the other, and README.md doesn't say so.
+- **A booking that its pair can't attend can strand another pair at an idle bench.** The afternoons are
+  03-01 and 03-02, with just a. Ann books 03-01, and is then moved to Tuesdays. Bo, who attends on
+  Mondays, is stranded with `no_afternoon_left`, and a plan with no dates gets `no_plan`. Cancelling ann's
+  booking is all that it takes, but neither reply points to it. This follows NOTES.md's rules.

@@ -1,12 +1,7 @@
 # Notes
 
 ## Open questions
-- **Is it right that a pair with a fallback can't always book the rest of it?** The ticket names only
-  the `stranded` refusal, but booking would sometimes break a rule below, and then the rule wins. The
-  request gets a single booking's 409, and books nothing:
-  - `pair_busy` or `out_of_order`, if a suspended booking of the pair's is on one of those dates, or
-    out of order with one (rules 3 and 4).
-  - `would_strand`, or `undecided` if the search gives up, while another pair can't finish (rule 1).
+None.
 
 ## Rules that must always hold
 1. Our choice is confirmed only when there's a timetable in which every unfinished pair finishes.
@@ -60,8 +55,9 @@ or cancels one of the two, and `move_first` leaves them out unless they clash wi
 - Booking the rest of a fallback makes ordinary bookings, and passes over each experiment that has
   one, even if that's missed or suspended. A stranded pair is refused even with nothing to book. Any
   other pair with nothing to book gets an empty `booked`, whoever is stranded, and nothing changes.
-- That request's faults are reported in this order: the pair is stranded, its own bookings are in the
-  way, and another pair couldn't finish.
+- That request is refused, and books nothing, where it would break rule 1, 3 or 4. Its faults are
+  reported in this order: the pair is stranded, its own bookings are in the way, and another pair
+  couldn't finish.
 - When not everyone fits, pairs whose plans still work come first, then those whose plans were
   disturbed, and then those that had none. Ties go by name. That needn't strand the fewest pairs.
   Having less to do, as after a sign-off, doesn't disturb a plan.

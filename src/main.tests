@@ -11,7 +11,8 @@ import ./course { Outage, Sessions, Weekday }
 import ./drawn_term
 import ./rescue_plan { Plan }
 import ./samples { log_in, long_course }
-import ./term { Name }
+import ./term { Name, Term }
+import ./weekly_term { day_of, large_term }
 
 const environment: List<Text> = ["INSTRUCTOR_NAME=fresnel", "INSTRUCTOR_PASSWORD=fresnel password"]
 
@@ -295,6 +296,53 @@ test "the largest course still offers every safe date after two quiet weeks" wit
     options = log_in("pair-0").get("/pairs/pair-0/options/more-0")
     expect options.int_at("already_stranded") == 0
     expect options.int_at("safe_dates.size") == 256 - 14 - 16
+  })
+}
+
+fn enrol_the_hundred(instructor: TestClient) {
+  for number in 0..weekly_term.pair_count {
+    weekday = weekly_term.weekday_of(number).name
+    expect enrol(instructor, weekly_term.pair(number), [weekday]).status() == 201
+  }
+}
+
+// Passes the instructor to `scene`.
+fn with_large_course(scene: fn(TestClient)) {
+  with_server(() => {
+    instructor = log_in("fresnel")
+    expect put_term(instructor, large_term()).status() == 200
+    enrol_the_hundred(instructor)
+    scene(instructor)
+  })
+}
+
+fn put_term(instructor: TestClient, term: Term) -> Reply {
+  instructor.put("/term", json.encode(term))
+}
+
+fn check_nobody_is_stranded(instructor: TestClient, reply: Reply) {
+  expect instructor.get("/timetable").json_at("stranded") == `{}`
+  expect reply.json_at("stranded") == `{}`
+}
+
+test "a new term's reply names nobody who has a fallback" with scenarios {
+  set_time_limit(5m)
+  with_server(() => {
+    instructor = log_in("fresnel")
+    enrol_the_hundred(instructor)
+    term = weekly_term.term_of(1, 22, 8, [(4, [0]), (6, [0, 2])])
+    check_nobody_is_stranded(instructor, put_term(instructor, term))
+  })
+}
+
+test "a broken bench's reply names nobody who has a fallback" with scenarios {
+  set_time_limit(5m)
+  with_large_course(instructor => {
+    for week in 1..=4 {
+      outages = [Outage { from: day_of(1, 0), through: day_of(week, 4) }]
+      reply = instructor.put("/benches/e0", json.object().put("outages", outages).finish())
+      check_nobody_is_stranded(instructor, reply)
+    }
   })
 }
 

@@ -19,12 +19,21 @@ pub inline fn make(
   status: http.Success,
   change: fn(edit State),
 ) -> Response {
-  stranded = state.revise(tx.now, revised => {
+  http.json_of(status, settle(edit state, tx.now, change))
+}
+
+inline fn settle(edit state: State, moment: Moment, change: fn(edit State)) -> Settled {
+  // The reply has the pairs and the reasons that the timetable then shows.
+  claim if succeeds {
+    identical(result.stranded, state.repaired(state.term.local_time(moment)).stranded)
+  }
+
+  stranded = state.revise(moment, revised => {
     change(edit revised)
-    check_records(revised, tx.now)
+    check_records(revised, moment)
   })
 
-  http.json_of(status, Settled { stranded })
+  Settled { stranded }
 }
 
 fn check_records(state: State, moment: Moment) {

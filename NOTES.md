@@ -26,6 +26,8 @@ None.
 13. When we book the rest of our fallback, each booking is on the date that it showed just before.
 14. That request makes all of those bookings or none, and a refusal changes nothing.
 15. It never moves or removes a booking, ours or anyone's.
+16. A change's reply and the timetable agree on who is stranded, and why, unless something else has
+    changed, an afternoon has started or a day has ended.
 
 Rules 8 and 9 have one limit: they can fail for a pair whose bookings are already out of order with
 each other. No request can make them so, but an early version could save them, and a clock that's set

@@ -184,7 +184,7 @@ fn cancel(caller: SignedIn<Text>, request: Request, pair: Name, experiment: Name
     is_under_way = state.course().stands(now, record, experiment, date) and not now.is_before(date)
     if is_under_way and not access.is_instructor(tx.role) { fail error_for(:too_late) }
 
-    _ = state.revise(tx.now, revised => revised.pairs.put(pair, record))
+    state.revise(tx.now, revised => revised.pairs.put(pair, record))
     http.empty(204)
   })
 }

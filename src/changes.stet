@@ -28,12 +28,13 @@ inline fn settle(edit state: State, moment: Moment, change: fn(edit State)) -> S
     identical(result.stranded, state.repaired(state.term.local_time(moment)).stranded)
   }
 
-  stranded = state.revise(moment, revised => {
+  state.revise(moment, revised => {
     change(edit revised)
     check_records(revised, moment)
   })
 
-  Settled { stranded }
+  // This starts from the plans that were just saved, so it may get further than their search did.
+  Settled { stranded: state.repaired(state.term.local_time(moment)).stranded }
 }
 
 fn check_records(state: State, moment: Moment) {

@@ -3,7 +3,7 @@ import server/saved_state { Tx }
 import server/store
 import ./course { Course, Outages, Pair, Sessions }
 import ./promises
-import ./repair { Repair, Stranding, repair }
+import ./repair { Repair, repair }
 import ./term { Name, Now, Term }
 import ./timetable { Timetable, passes_check }
 
@@ -38,18 +38,12 @@ fn State.held(self) -> Timetable { @plans.all().to_map() }
 // this.
 pub inline fn State.repaired(self, now: Now) -> Repair { repair(@course(), now, @held()) }
 
-// Edits the course and repairs the timetable, and returns who is then stranded. It first catches up
-// with the time, so that pairs are ranked by the plans that they've been shown.
-pub inline fn State.revise<E>(
-  edit self,
-  moment: Moment,
-  change: fn(edit State) fails E,
-) -> Map<Name, Stranding> {
+// Edits the course and repairs the timetable. It first catches up with the time, so that pairs are
+// ranked by the plans that they've been shown.
+pub inline fn State.revise<E>(edit self, moment: Moment, change: fn(edit State) fails E) {
   @hold(@repaired(@term.local_time(moment)).timetable)
   change(edit self)
-  repaired = @repaired(@term.local_time(moment))
-  @hold(repaired.timetable)
-  repaired.stranded
+  @hold(@repaired(@term.local_time(moment)).timetable)
 }
 
 pub fn State.hold(edit self, timetable: Timetable) {

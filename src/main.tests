@@ -346,6 +346,56 @@ test "a broken bench's reply names nobody who has a fallback" with scenarios {
   })
 }
 
+test "a term with six weeks to spare strands nobody, and offers a fallback date" with scenarios {
+  set_time_limit(5m)
+  with_large_course(instructor => {
+    check_nobody_is_stranded(instructor, put_term(instructor, large_term(first_week: 2)))
+
+    pair = log_in("p00")
+    fallback = pair.get("/pairs/p00").json_at("fallback.e0")
+    expect pair.get("/pairs/p00/options/e0").json_at("safe_dates").contains(fallback)
+  })
+}
+
+test "a term with four weeks to spare strands nobody, and a fallback can be booked" with scenarios {
+  set_time_limit(5m)
+  with_large_course(instructor => {
+    check_nobody_is_stranded(instructor, put_term(instructor, large_term(first_week: 4)))
+
+    kill()
+    start([])
+    expect instructor.get("/timetable").json_at("stranded") == `{}`
+    expect instructor.post("/rescue", `{}`).status() == 200
+    expect json.decode<Sessions>(book_the_rest(log_in("p00"), "p00").json_at("booked")).size == 24
+  })
+}
+
+test "a pair with Tuesdays to itself isn't stranded by overfull Mondays" with scenarios {
+  set_time_limit(5m)
+  with_server(() => {
+    instructor = log_in("fresnel")
+    var term = weekly_term.term_of(1, 32, 32, List.filled_by(16, at => (at + 1, [0])))
+    term.afternoons.retain(date => date.weekday() <= Weekday.tuesday.number)
+    expect put_term(instructor, term).status() == 200
+    for number in 0..99 {
+      expect enrol(instructor, weekly_term.pair(number), ["monday"]).status() == 201
+    }
+
+    tue = `
+      {
+        "name": "tue", "password": "tue password",
+        "enrolment": {"weekdays": ["tuesday"], "required": ["e0"]}
+      }
+      `
+    stranded = instructor.post("/pairs", tue).json_at("stranded")
+    expect not stranded.contains(`"tue"`)
+    timetable = instructor.get("/timetable")
+    expect timetable.json_at("stranded") == stranded
+    expect json.decode<Date>(timetable.json_at("pairs.tue.fallback.e0")).weekday()
+      == Weekday.tuesday.number
+  })
+}
+
 test "a change of term or enrolment can suspend a booking, but can't drop it" with scenarios {
   with_course(instructor => {
     ann = log_in("ann")

@@ -69,6 +69,22 @@ pub fn Days.after(self, day: Day) -> Days {
   kept
 }
 
+// The days that have at least `count` of the others before them.
+pub fn Days.after_first(self, count: Int, others: Days) -> Days {
+  if count == 0 { return self }
+  var left = others
+  for _ in 1..count { left.remove(left.earliest() else break) }
+  @after(left.earliest() else return Days())
+}
+
+// The days that have at least `count` of the others after them.
+pub fn Days.before_last(self, count: Int, others: Days) -> Days {
+  if count == 0 { return self }
+  var left = others
+  for _ in 1..count { left.remove(left.latest() else break) }
+  @before(left.latest() else return Days())
+}
+
 // The days in order, for a `for` loop.
 pub fn Days.iter(self) -> DaysLeft { DaysLeft { days: self } }
 

@@ -12,6 +12,15 @@ test "acts like a sorted list of distinct days" (ours: List<Day>, theirs: List<D
   expect days.difference(other) == Days.of(plain.filter(it => not theirs.has(it)))
 }
 
+test "counts the other days on either side" (ours: List<Day>, theirs: List<Day>) {
+  (days, other, count) = (Days.of(ours), Days.of(theirs), each(0..4))
+  others = other.iter().list()
+  expect days.after_first(count, other)
+    == Days.of(ours.filter(day => others.count(it => it < day) >= count))
+  expect days.before_last(count, other)
+    == Days.of(ours.filter(day => others.count(it => it > day) >= count))
+}
+
 test "splits the whole term at any day" {
   day = Day(each(0..max_afternoons))
   expect Days.whole_term().before(day).size() == day

@@ -89,6 +89,10 @@ type Group {
 
 fn Group.work(self) -> Int { 4 + @tasks.size + @order.size }
 
+// Each of a pair's tasks has its `own` bit. `earlier` and `later` have those of the tasks that must
+// come before and after it, along any chain of prerequisites.
+type Chain { own: u64, earlier: u64 = 0, later: u64 = 0 }
+
 type Decision { task: Size, day: Day, trail_size: Size }
 
 // A task that has lost its day. The lowest `turn` goes first.
@@ -98,19 +102,21 @@ fn goes_before(one: Waiting, other: Waiting) -> Bool {
   (one.turn, one.task) < (other.turn, other.task)
 }
 
-// In each round the search bumps until it has no `bumps_left`, and then descends until it has met
-// `patience` dead ends.
+// In each round the search bumps until it has no `bumps_left`, and then descends until it has no
+// `descent_left`. That's an amount of work, since in a large term one descent could use up all of
+// the effort before it met a dead end, where bumping would soon have finished.
 type Round {
   patience: Int = 0,
   displaced: Heap<Waiting> = Heap(),
   bumps_left: Int = 0,
   decisions: List<Decision> = [],
-  dead_ends: Int = 0,
+  descent_left: Int = 0,
 }
 
 type Search {
   groups: List<Group>,
   groups_of: List<[Size; 2]>,
+  chains: List<Chain>,
   options: List<Days>,
   held: List<Day?>,                // No two of these conflict.
   bumps: List<Int>,                // how often `bump` has moved each task
@@ -123,10 +129,11 @@ type Search {
 }
 
 fn Search.new(tasks: [Task]) -> Search {
-  var groups = List<Group>(), groups_of = List<[Size; 2]>()
+  var groups = List<Group>(), groups_of = List<[Size; 2]>(), chains = List<Chain>()
   for at, task in tasks {
     (pair, bench) = (Size(2 * task.pair), Size(2 * task.bench + 1))
     groups.grow_to(max(pair, bench) + 1, Group {})
+    chains.push(Chain { own: u64(1) << groups[pair].tasks.size })
     groups[pair].tasks.push(at)
     groups[bench].tasks.push(at)
     for earlier in task.after { groups[pair].order.push((earlier, at)) }
@@ -136,15 +143,40 @@ fn Search.new(tasks: [Task]) -> Search {
   var search = Search {
     groups,
     groups_of,
+    chains,
     options: tasks.map(task => task.days),
     held: tasks.map(task => task.held),
     bumps: List.filled(tasks.size, 0),
   }
 
+  search.follow_chains()
   search.drop_conflicting_holds()
   for group in 0..search.groups.size { search.enqueue(group) }
   if search.propagate() { search.start_round(first_patience) } else { search.outcome = :impossible }
   search
+}
+
+// Fills in the chains, and leaves room for them. A task that follows five others has to come after
+// five of the days that they could use, whatever order those come in.
+fn Search.follow_chains(edit self) {
+  var earlier_days = List.filled(@options.size, Days()), later_days = copy earlier_days
+  for group in @groups {
+    for (earlier, later) in group.order {
+      @chains[later].earlier |= @chains[earlier].own | @chains[earlier].earlier
+      earlier_days[later] =
+        earlier_days[later].union(@options[earlier]).union(earlier_days[earlier])
+    }
+
+    for (earlier, later) in reverse group.order {
+      @chains[earlier].later |= @chains[later].own | @chains[later].later
+      later_days[earlier] = later_days[earlier].union(@options[later]).union(later_days[later])
+    }
+  }
+
+  for task, chain in @chains {
+    @options[task] = @options[task].after_first(chain.earlier.count_ones(), earlier_days[task])
+      .before_last(chain.later.count_ones(), later_days[task])
+  }
 }
 
 fn Search.drop_conflicting_holds(edit self) {
@@ -168,7 +200,7 @@ fn Search.drop_conflicting_holds(edit self) {
 const first_patience = 8
 
 fn Search.start_round(edit self, patience: Int) {
-  @round = Round { patience, bumps_left: 50 * patience }
+  @round = Round { patience, bumps_left: 50 * patience, descent_left: 500 * patience }
   for task in 0..@options.size {
     if @settled_day(task) is none { @displace(task) }
   }
@@ -219,7 +251,7 @@ fn Search.bump(edit self) {
   rivals = @rivals(task)
   day = @least_disruptive_day(task, rivals)
   for rival in rivals {
-    if not rival.days.includes(day) or @held[rival.task] is none { continue }
+    if not (rival.first <= day <= rival.last) or @held[rival.task] is none { continue }
     @displace(rival.task)
     [their_pair, _] = @groups_of[rival.task]
     if @is_replanning() and their_pair != pair { @displace_followers(their_pair) }
@@ -233,12 +265,13 @@ fn Search.bump(edit self) {
 
 // Decides one task's day, and backs out of any dead end that this leads to.
 fn Search.descend(edit self) {
+  earlier_work = @work
   task = @hardest_displaced_task() else {
     @outcome = :found(@timetable())
     return
   }
 
-  if @round.dead_ends >= @round.patience {
+  if @round.descent_left <= 0 {
     if @round.decisions.first() is some(first) { @go_back(first) }
     return @start_round(@round.patience + @round.patience / 8)
   }
@@ -248,7 +281,6 @@ fn Search.descend(edit self) {
   @round.decisions.push(Decision { task, day, trail_size: @trail.size })
   @restrict(task, Days.of([day]))
   while not @propagate() {
-    @round.dead_ends += 1
     mistake = @round.decisions.pop() else {
       @outcome = :impossible
       return
@@ -257,6 +289,8 @@ fn Search.descend(edit self) {
     @go_back(mistake)
     @restrict(mistake.task, @options[mistake.task].difference(Days.of([mistake.day])))
   }
+
+  @round.descent_left -= @work - earlier_work
 }
 
 // A task's held day if that's still an option, or else its only option. After `propagate`, no two
@@ -288,28 +322,29 @@ fn Search.hardest_displaced_task(edit self) -> Size? {
   hardest
 }
 
-// A settled task, and the days that another can't take without displacing it.
-type Rival { task: Size, days: Days }
+// A settled task, and the run of days that another can't take without displacing it.
+type Rival { task: Size, first: Day, last: Day }
 
+// These include a whole chain. If only the next link counted, a task would seem free to take any
+// day while that link was displaced.
 fn Search.rivals(edit self, task: Size) -> List<Rival> {
   var rivals = List<Rival>()
-  for group in @groups_of[task] {
-    @work += @groups[group].work() / 2
-    for other in @groups[group].tasks {
-      if @settled_day(other) is some(day) {
-        rivals.push(Rival { task: other, days: Days.of([day]) })
-      }
-    }
+  [pair, bench] = @groups_of[task]
+  @work += (@groups[pair].tasks.size + @groups[bench].tasks.size) / 2
+  for other in @groups[pair].tasks {
+    day = @settled_day(other) else continue
+    is_earlier = (@chains[task].earlier & @chains[other].own) != 0
+    is_later = (@chains[task].later & @chains[other].own) != 0
+    rivals.push(Rival {
+      task: other,
+      first: if is_earlier { 0 } else { day },
+      last: if is_later { max_afternoons - 1 } else { day },
+    })
+  }
 
-    for (earlier, later) in @groups[group].order {
-      if later == task and @settled_day(earlier) is some(day) {
-        rivals.push(Rival { task: earlier, days: @options[task].before(day) })
-      }
-
-      if earlier == task and @settled_day(later) is some(day) {
-        rivals.push(Rival { task: later, days: @options[task].after(day) })
-      }
-    }
+  for other in @groups[bench].tasks {
+    day = @settled_day(other) else continue
+    rivals.push(Rival { task: other, first: day, last: day })
   }
 
   rivals
@@ -319,14 +354,17 @@ fn Search.rivals(edit self, task: Size) -> List<Rival> {
 // other forever. At first a tie goes to the earliest day, which leaves room for a long chain of
 // experiments to follow. Once that has been tried, it's broken by lot.
 fn Search.least_disruptive_day(edit self, task: Size, rivals: [Rival]) -> Day {
-  var disruption = [0; max_afternoons]
+  // This first has each day's difference from the day before.
+  var disruption = [0; max_afternoons + 1]
   for rival in rivals {
-    @work += rival.days.size() / 2
-    for day in rival.days.iter() { disruption[day] += 1 + @bumps[rival.task] }
+    disruption[rival.first] += 1 + @bumps[rival.task]
+    disruption[rival.last + 1] -= 1 + @bumps[rival.task]
   }
 
+  for day in 1..max_afternoons { disruption[day] += disruption[day - 1] }
+
   var candidates = @options[task].iter().list()
-  @work += candidates.size / 2
+  @work += 16 + candidates.size / 2
   if @bumps[task] > 0 { @rng.shuffle(edit candidates) }
   candidates.min_by(day => disruption[day]) else panic("a displaced task has options")
 }

@@ -95,6 +95,14 @@ test "fits many pairs through a long chain of experiments" {
   expect solve_within(tasks, 2_000_000) is :found(days) and is_timetable(tasks, days)
 }
 
+test "leaves room for all that comes before and after a task, in whatever order" {
+  var tasks = rotation(1, 7, 9)
+  tasks[2].after = [0, 1]
+  tasks[3].after = [2]
+  for at in 4..7 { tasks[at].after = [3] }
+  expect narrowed(tasks)[2..4].map(task => task.days.iter().list()) == [[2, 3, 4], [3, 4, 5]]
+}
+
 test "moves only what's in the way" {
   var tasks = rotation(3, 2, 5)
   for edit task in tasks { task.held = Day(task.pair + task.bench) }
@@ -130,7 +138,7 @@ fn crowded_tasks(edit rng: random.Rng) -> List<Task> {
 
 test "more effort never changes an answer" {
   var rng = random.new(4), long_searches = 0
-  for _ in 0..200 {
+  for _ in 0..400 {
     tasks = crowded_tasks(edit rng)
     var effort = 1
     while solve_within(tasks, effort) is :undecided { effort += 1 + effort / 2 }

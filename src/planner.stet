@@ -83,6 +83,30 @@ pub fn Planner.loosen(edit self, pair: Name, experiment: Name) {
   }
 }
 
+// Splits the pairs into cohorts that have no afternoon in common, and so can be planned apart. The
+// smallest come first, and each has its pairs in the course's order.
+pub fn Planner.cohorts(self) -> List<List<Name>> {
+  var cohorts = List<Cohort>()
+  for name, needs in @needs {
+    var joined = Cohort { pairs: [name], days: Days() }
+    for need in needs { joined.days = joined.days.union(need.task.days) }
+    for at in reverse 0..cohorts.size {
+      if cohorts[at].days.intersection(joined.days).is_empty() { continue }
+      Cohort { pairs, days } = cohorts.remove(at)
+      joined = Cohort { pairs: pairs + joined.pairs, days: days.union(joined.days) }
+    }
+
+    cohorts.push(joined)
+  }
+
+  cohorts.sort_by(cohort => cohort.pairs.size)
+  cohorts.map(
+    cohort => cohort.pairs.sorted_by(name => @needs.position(name) else panic("it's listed"))
+  )
+}
+
+type Cohort { pairs: List<Name>, days: Days }
+
 // Looks for a timetable for these pairs that's close to the held one. It keeps clear of every
 // pair's bookings.
 pub fn Planner.propose(self, pairs: [Name], held: Timetable, edit effort: Int) -> Proposal {

@@ -23,13 +23,7 @@ pub fn repair(course: Course, now: Now, held: Timetable, effort: Int = max_effor
   claim every name, _ in course.pairs { result.stranded.has(name) != result.timetable.has(name) }
 
   planner = Planner(course, now)
-  var effort_for_all = effort / 2
-  (timetable, undecided) = match planner.propose(course.pairs.keys(), held, edit effort_for_all) {
-    :found(full) => (full, Set<Name>())
-    :impossible | :undecided =>
-      fit_in_turn(planner, by_priority(course, now, held), held, effort / 2)
-  }
-
+  Fit { timetable, undecided } = fit(planner, course, now, held, effort)
   if not passes_check(course, now, timetable) { panic("the search proposed a bad timetable") }
 
   var stranded = Map<Name, Stranding>()
@@ -40,12 +34,41 @@ pub fn repair(course: Course, now: Now, held: Timetable, effort: Int = max_effor
   Repair { timetable, stranded }
 }
 
+// The plans of the pairs that fit, and the pairs that the search gave up on.
+type Fit { timetable: Timetable = Map(), undecided: Set<Name> = Set() }
+
+// Each cohort has its own share of the effort, so that a crowded one can't strand another's pairs.
+// Half of it is for fitting whole cohorts, and the rest for those in which some pairs don't fit.
+fn fit(planner: Planner, course: Course, now: Now, held: Timetable, effort: Int) -> Fit {
+  var fitted = Fit {}, crowded = List<List<Name>>(), effort_left = effort / 2
+  cohorts = planner.cohorts()
+  for at, cohort in cohorts {
+    var share = effort_left / (cohorts.size - at)
+    effort_left -= share
+    match planner.propose(cohort, held, edit share) {
+      :found(plans) => for name, plan in plans { fitted.timetable[name] = plan }
+      :impossible | :undecided => crowded.push(cohort)
+    }
+
+    effort_left += share
+  }
+
+  for cohort in crowded {
+    turns = by_priority(course, now, held, cohort)
+    part = fit_in_turn(planner, turns, held, effort / 2 / crowded.size, least: effort / 150)
+    for name, plan in part.timetable { fitted.timetable[name] = plan }
+    fitted.undecided.add_all(part.undecided)
+  }
+
+  fitted
+}
+
 // Pairs whose plans still work come first, and those that had no plan come last.
-fn by_priority(course: Course, now: Now, held: Timetable) -> List<List<Name>> {
+fn by_priority(course: Course, now: Now, held: Timetable, pairs: [Name]) -> List<List<Name>> {
   var undisturbed = List<Name>(), disturbed = List<Name>(), unplanned = List<Name>()
-  for name, pair in course.pairs {
+  for name in pairs {
     match held.get(name) {
-      some(plan) if still_works(course, now, pair, plan) => undisturbed.push(name)
+      some(plan) if still_works(course, now, course.pairs[name], plan) => undisturbed.push(name)
       some(_) => disturbed.push(name)
       none => unplanned.push(name)
     }
@@ -63,24 +86,20 @@ fn still_works(course: Course, now: Now, pair: Pair, plan: Sessions) -> Bool {
   plan_works(course, now, pair, needed)
 }
 
-// Adds each turn's pairs to the timetable if they fit with those before them. Also returns the
-// pairs that the search gave up on.
+// Adds each turn's pairs to the timetable if they fit with those before them. However hard those
+// were, each turn gets the `least` effort, which is enough for a pair that has room.
 fn fit_in_turn(
   planner: Planner,
   turns: [List<Name>],
   held: Timetable,
   effort: Int,
-) -> (Timetable, Set<Name>) {
+  least: Int,
+) -> Fit {
   var timetable: Timetable = Map(), undecided = Set<Name>()
   var latest_plans = copy held, effort_left = effort
   for at, pairs in turns {
-    if effort_left <= 0 {
-      undecided.extend(pairs)
-      continue
-    }
-
     // Most turns take next to nothing, but a hard one mustn't use up what the later ones need.
-    var share = effort_left / min(turns.size - at, 8)
+    var share = max(effort_left / min(turns.size - at, 8), least)
     effort_left -= share
     match planner.propose(timetable.keys() + pairs, latest_plans, edit share) {
       :found(larger) => {
@@ -94,7 +113,7 @@ fn fit_in_turn(
     effort_left += share
   }
 
-  (timetable, undecided)
+  Fit { timetable, undecided }
 }
 
 // One pair by itself is a small search, which takes about a fifth of this on the largest course.

@@ -1,5 +1,6 @@
 // A second way to look for a timetable, for a term in which some benches have no day to spare.
-// That's just what a minimal rescue leaves, and where src/search.stet tends to give up.
+// That's what a minimal rescue leaves, as does the last pair that fits, and it's where
+// src/search.stet tends to give up.
 //
 // Each bench has a price for each day, and each pair takes its cheapest plan. A price goes up while
 // pairs clash there, and down while nobody wants it. If the clashes end, that's a timetable. If

@@ -101,7 +101,8 @@ fn fit_in_turn(
     // Most turns take next to nothing, but a hard one mustn't use up what the later ones need.
     var share = max(effort_left / min(turns.size - at, 8), least)
     effort_left -= share
-    match planner.propose(timetable.keys() + pairs, latest_plans, edit share) {
+    search_share = max(share / 4, least)
+    match planner.decide(timetable.keys() + pairs, latest_plans, search_share, edit share) {
       :found(larger) => {
         for name, plan in larger { latest_plans[name] = plan }
         timetable = larger

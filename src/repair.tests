@@ -1,5 +1,6 @@
 import ./course { Outage }
 import ./samples { long_course, march, morning_of, pair_on, two_pairs }
+import ./weekly_term
 
 fn Repair.reasons(self) -> Text {
   @stranded.map((name, stranding) => "{name}: {stranding.reason.name}").join(", ")
@@ -88,6 +89,13 @@ test "pairs that let the term go by are stranded" {
 test "a search that gives up says so" {
   repaired = repair(two_pairs([1, 8, 15]), morning_of(1), Map(), effort: 0)
   expect repaired.reasons() == "ann: undecided, bo: undecided"
+}
+
+// Every pair needs every afternoon, and only five benches can come first.
+test "the pair that's one too many is known to be crowded out" {
+  var course = Course { term: weekly_term.term_of(1, 8, 8, [(5, [0]), (6, [1]), (7, [2])]) }
+  for number in 0..6 { course.pairs[weekly_term.pair(number)] = pair_on([:monday]) }
+  expect repair(course, morning_of(1), Map()).reasons() == "p05: crowded_out"
 }
 
 test "the reason is right on the largest course too" {

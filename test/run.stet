@@ -60,11 +60,11 @@ fn afternoon(number: Int) -> Date {
   time.date(Clock.now()).plus_days(2 + number) else panic("that's within a year")
 }
 
-fn term(afternoons: Int, prerequisite_count: fn(Int) -> Int) -> Text {
+fn term(afternoons: Int, prerequisites: fn(Int) -> List<Text>) -> Text {
   var experiments = json.object()
   for number in 0..experiment_count {
-    after = List.filled_by(prerequisite_count(number), long_name)
-    experiments = experiments.object(long_name(number), json.object().put("after", after))
+    experiment = json.object().put("after", prerequisites(number))
+    experiments = experiments.object(long_name(number), experiment)
   }
 
   dates = List.filled_by(afternoons, afternoon)
@@ -74,7 +74,12 @@ fn term(afternoons: Int, prerequisite_count: fn(Int) -> Int) -> Text {
 // A pair needs every afternoon, and only 16 experiments can be done on the first. The search can't
 // see that a 17th pair won't fit, so it spends all of its effort.
 fn crowded_term() -> Text {
-  term(experiment_count, number => if number < 16 { 0 } else { 1 })
+  term(experiment_count, number => if number < 16 { [] } else { [long_name(number - 16)] })
+}
+
+// Each experiment follows all of those before it.
+fn longest_term() -> Text {
+  term(afternoon_count, number => List.filled_by(number, long_name))
 }
 
 fn check_stranded(reply: json.Doc, expected: Int) {
@@ -186,8 +191,7 @@ fn main() {
   var server = start()
   instructor = log_in("fresnel")
 
-  // Each experiment follows all of those before it.
-  _ = call(instructor, "PUT", "/term", term(afternoon_count, number => number))
+  _ = call(instructor, "PUT", "/term", longest_term())
   enrol_everyone(instructor)
 
   (name, bench) = (long_name(pair_count - 1), long_name(experiment_count - 1))
@@ -218,7 +222,7 @@ fn main() {
   check_stranded(call(instructor, "PUT", "/term", crowded_term()), pair_count - 16)
   check_a_refusal_of_the_rest(instructor)
 
-  check_stranded(call(instructor, "PUT", "/term", term(afternoon_count, number => number)), 0)
+  check_stranded(call(instructor, "PUT", "/term", longest_term()), 0)
   check_the_longest_fallback(long_name(0))
   check_the_longest_move_first(instructor, name)
   check_the_largest_rescue(instructor)

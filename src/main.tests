@@ -1093,6 +1093,24 @@ test "an outage needs a real bench, and dates in order" with scenarios {
   })
 }
 
+test "a bench's outages come back with its experiment" with scenarios {
+  with_march([1, 8, 15], any_order, ["ann"], instructor => {
+    break_bench(instructor, "a", 1, 8)
+    set_march(instructor, [1, 8, 15], `{"b": {}}`)
+    expect instructor.get("/benches").body == `{"b":{"outages":[]}}`
+    expect instructor.put("/benches/a", `{"outages": []}`).status() == 404
+
+    kill()
+    start([])
+    set_march(instructor, [1, 8, 15], any_order)
+    expect instructor.get("/benches").json_at("a.outages")
+      == `[{"from":"2032-03-01","through":"2032-03-08"}]`
+    refused = ann_books(log_in("ann"), "a", 1)
+    expect refused.status() == 409 and refused.text_at("error") == "bench_broken"
+    expect refused.json_at("alternatives") == offer([15], [])
+  })
+}
+
 test "two pairs book, attend and finish the course" with scenarios {
   with_course(_ => {
     weeks: List<List<(Str, Str)>> = [

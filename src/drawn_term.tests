@@ -346,10 +346,7 @@ fn Play.suspend(edit self, pair: Name, experiment: Name) {
 }
 
 fn Play.set_term(edit self, term: Term) {
-  @settle("term", @instructor.put("/term", json.encode(term)), course => {
-    course.term = term
-    course.outages.retain((bench, _) => term.experiments.has(bench))
-  })
+  @settle("term", @instructor.put("/term", json.encode(term)), course => course.term = term)
 }
 
 fn Play.set_outages(edit self, bench: Name, outages: Outages) {

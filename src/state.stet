@@ -93,6 +93,17 @@ pub State is saved_state.Stored {
     kept_bookings = tx.keeps_rule("a booking goes only when it's released", drops_none)
     proved require kept_bookings
 
+    // Replacing a bench's outages is a change of its own, so no other can lose them.
+    keeps_outages = outages.all_changes(before.outages, (bench, was, listed) => {
+      is_alone = term == before.term
+        and pairs.all_changes(before.pairs, (_, earlier, pair) => earlier == pair)
+        and outages.all_changes(before.outages, (other, _, _) => other == bench)
+      listed == was or (listed is not none and is_alone)
+    })
+
+    kept_outages = tx.keeps_rule("outages last until they're replaced", keeps_outages)
+    proved require kept_outages
+
     has_no_choice = pairs.all_changes(before.pairs, (_, was, pair) => not has_new_choice(was, pair))
     is_backed = has_no_choice or after.holds_full_timetable(tx.now)
     tx.guard_rule("a choice is saved with a full timetable", is_backed)

@@ -7,6 +7,7 @@ fn broken_rule(account: Str, change: fn(edit State)) -> Text? {
   course = two_pairs([1, 8, 15, 22])
   var before = State { term: course.term }
   for name, pair in course.pairs { before.pairs.put(name, Pair { ..pair, account: name }) }
+  before.outages.put("michelson", [Outage { from: march(29) }])
   book_lenses(edit before, "ann", 1)
 
   role = if account == "instructor" { instructor_role } else { 0 }
@@ -72,6 +73,18 @@ test "no other change drops a booking" {
     make_change(edit state, change)
     cancel_bookings(edit state, "ann")
   }) == "a booking goes only when it's released"
+}
+
+test "outages go only when they're replaced, in a change that does nothing else" {
+  rule = "outages last until they're replaced"
+  expect broken_rule("instructor", state => state.outages.put("michelson", [])) is none
+  expect broken_rule("instructor", state => state.outages.remove("michelson")) == rule
+
+  change = each(Unrelated.all)
+  expect broken_rule("instructor", state => {
+    make_change(edit state, change)
+    state.outages.put("michelson", [])
+  }) == rule
 }
 
 test "a choice is saved with a full timetable" {

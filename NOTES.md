@@ -28,6 +28,7 @@ None.
 15. It never moves or removes a booking, ours or anyone's.
 16. A change's reply and the timetable agree on who is stranded, and why, unless something else has
     changed, an afternoon has started or a day has ended.
+17. A bench's outages last until the instructor replaces them, whatever happens to the term.
 
 Rules 8 and 9 have one limit: they can fail for a pair whose bookings are already out of order with
 each other. No request can make them so, but an early version could save them, and a clock that's set
@@ -73,6 +74,8 @@ or cancels one of the two, and `move_first` leaves them out unless they clash wi
   the experiments between them aren't booked.
 - A pair's required set has to include each prerequisite that it hasn't done.
 - A sign-off needs no booking, and removes any that there is. Taking it back doesn't restore that.
+- An experiment that's out of the term keeps its outages and sign-offs for when it comes back.
+  Meanwhile its bench isn't listed, and setting its outages gets 404.
 - Withdrawing a pair deletes its account, its bookings and its sign-offs.
 - Searches aren't rationed, for one pair or for all.
 - A rescue plan opens only offered dates. It gives `extra` dates to, and cancels bookings of, only the

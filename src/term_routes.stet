@@ -27,12 +27,7 @@ fn set_term(caller: Staff<Text>, request: Request, term: Term) -> Response {
   if term.fault() is some(fault) { fail error.bad_request(explain(fault), code: "{fault}") }
 
   database.write(request, caller, (state, tx) => {
-    changes.make(edit state, tx, 200, revised => {
-      revised.term = term
-      for bench in revised.outages.all().keys() {
-        if not term.experiments.has(bench) { revised.outages.remove(bench) }
-      }
-    })
+    changes.make(edit state, tx, 200, revised => revised.term = term)
   })
 }
 

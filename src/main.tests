@@ -1176,6 +1176,46 @@ test "a pair changes its password, and the instructor resets a forgotten one" wi
   })
 }
 
+// An empty name is as if it weren't set.
+fn restart_as(name: Str, password: Str) {
+  start(["INSTRUCTOR_NAME={name}", "INSTRUCTOR_PASSWORD={password}"])
+}
+
+fn try_login(name: Str, password: Str) -> Reply {
+  anonymous().post("/login", json.object().put("name", name).put("password", password).finish())
+}
+
+fn check_is_shut_out(name: Str, client: TestClient) {
+  expect client.get("/timetable").status() == 401
+  expect client.put("/term", short_term).status() == 401
+  expect try_login(name, "{name} password").status() == 401
+}
+
+test "a start that adds an instructor shuts out the last, and no other does" with scenarios {
+  with_ann_alone(2, any_order, (fresnel, ann) => {
+    expect ann_books(ann, "a", 1).status() == 200
+    before = everything(fresnel)
+
+    restart_as("fresnel", "another password")
+    expect everything(fresnel) == before and everything(log_in("fresnel")) == before
+    expect try_login("fresnel", "another password").status() == 401
+
+    restart_as("ann", "another password")
+    expect everything(fresnel) == before
+    expect ann.get("/timetable").status() == 403 and log_in("ann").get("/timetable").status() == 403
+
+    restart_as("young", "young password")
+    check_is_shut_out("fresnel", fresnel)
+    young = log_in("young")
+    expect everything(young) == before
+    expect ann.get("/pairs/ann").json_at("bookings.a") == booking_on(1)
+
+    restart_as("", "")
+    expect everything(young) == before
+    check_is_shut_out("fresnel", fresnel)
+  })
+}
+
 test "through drawn terms, every reply agrees with the model" with scenarios {
   set_time_limit(5m)
   var seen = Set<Text>()

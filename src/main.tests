@@ -1216,6 +1216,44 @@ test "a start that adds an instructor shuts out the last, and no other does" wit
   })
 }
 
+// Who a start names. Ann is a pair, and a password of one letter is too short to be accepted.
+type Named = fresnel | young | airy | ann | nobody
+data Start { name: Named, has_short_password: Bool, after_crash: Bool }
+type Starts = List<Start> where it.size <= 6
+
+test "whatever the starts, only the last instructor to be added has access" (starts: Starts)
+    with scenarios {
+  with_ann_alone(2, any_order, (fresnel, ann) => {
+    before = everything(fresnel)
+    var added: List<(Text, TestClient)> = [("fresnel", fresnel)]
+    for Start { name, has_short_password, after_crash } in starts {
+      if after_crash { kill() }
+      password = if has_short_password { "x" } else { "{name.name} password" }
+      restart_as(if name is :nobody { "" } else { name.name }, password)
+
+      is_new = name is not :ann and name is not :nobody and added.all(it => it.0 != name.name)
+      if is_new and not has_short_password { added.push((name.name, log_in(name.name))) }
+      for at, (instructor, client) in added {
+        if at < added.size - 1 {
+          check_is_shut_out(instructor, client)
+        } else {
+          expect everything(client) == before
+        }
+      }
+
+      expect ann.get("/pairs/ann").status() == 200 and ann.get("/timetable").status() == 403
+    }
+  })
+}
+
+test "whatever fails as an instructor is added, there's just one" with scenarios {
+  with_ann_alone(2, any_order, (fresnel, _) => {
+    simulate(() => restart_as("young", "young password"))
+    is_added = try_login("young", "young password").status() == 200
+    expect fresnel.get("/timetable").status() == if is_added { 401 } else { 200 }
+  })
+}
+
 test "through drawn terms, every reply agrees with the model" with scenarios {
   set_time_limit(5m)
   var seen = Set<Text>()

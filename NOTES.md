@@ -29,6 +29,7 @@ None.
 16. A change's reply and the timetable agree on who is stranded, and why, unless something else has
     changed, an afternoon has started or a day has ended.
 17. A bench's outages last until the instructor replaces them, whatever happens to the term.
+18. Once a new instructor is added, no earlier one can read or change the course.
 
 Rules 8 and 9 have one limit: they can fail for a pair whose bookings are already out of order with
 each other. No request can make them so, but an early version could save them, and a clock that's set

@@ -5,7 +5,8 @@ import server/account { Password }
 import server/http { Anyone, NoLimit, Request, Response, SignedIn, Staff }
 import server/members
 import server/verbs { Verbs }
-import ./state { database }
+import ./access
+import ./state { database, instructor_role }
 import ./term { Name }
 
 pub fn add_routes(edit router: http.Router<Text>) {
@@ -17,6 +18,24 @@ pub fn add_routes(edit router: http.Router<Text>) {
     group.write("PUT /password", change_password)
     group.write("PUT /pairs/:pair/password", reset_password)
   })
+}
+
+// Adds the instructor that the settings name, unless that name has been used. The same change
+// removes every earlier instructor, which ends their sessions.
+pub fn add_instructor_from_env() {
+  members.add_admin_from_env_with(
+    "INSTRUCTOR_NAME",
+    "INSTRUCTOR_PASSWORD",
+    database,
+    instructor_role,
+    (draft, added) => {
+      for member in draft.tx.members.list().items {
+        if access.is_instructor(member.role) and member.id != added.id {
+          members.remove_account(edit draft.tx, member.id, members.allowed_by_app(), database)
+        }
+      }
+    },
+  )
 }
 
 // server/members limits logins itself.

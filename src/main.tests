@@ -5,7 +5,7 @@ import tasks
 import time { Date }
 import server/access_test { Customer }
 import server/request_search
-import server/scenarios { Reply, TestClient, anonymous, kill, start, wait }
+import server/scenarios { Reply, TestClient, anonymous, kill, move_clock, start, wait }
 import server/two_worlds
 import ./course { Outage, Sessions, Weekday }
 import ./drawn_term
@@ -1108,6 +1108,64 @@ test "a bench's outages come back with its experiment" with scenarios {
     refused = ann_books(log_in("ann"), "a", 1)
     expect refused.status() == 409 and refused.text_at("error") == "bench_broken"
     expect refused.json_at("alternatives") == offer([15], [])
+  })
+}
+
+fn eight_mondays(experiments: Str) -> Text {
+  afternoons = json.encode(List.filled_by(8, at => day_of(1 + at, 0)))
+  `{"afternoons": ` + afternoons + `, "experiments": ` + experiments + "}"
+}
+
+const a_b_c = `{"a": {}, "b": {"after": ["a"]}, "c": {"after": ["b"]}}`
+
+// Ann's pair has booked c on the 15th and a on the 22nd. The first version allowed that. Here it
+// books a once c is missed, and the clock is then set back. `scene` gets the instructor and Bo.
+fn with_ann_out_of_order(scene: fn(TestClient, TestClient)) {
+  with_server(() => {
+    instructor = log_in("fresnel")
+    expect instructor.put("/term", eight_mondays(a_b_c)).status() == 200
+    for name in ["ann", "bo"] { expect enrol(instructor, name, ["monday"]).status() == 201 }
+    expect ann_books(log_in("ann"), "c", 15).status() == 200
+    break_bench(instructor, "c", 15, 15)
+
+    move_clock(in_2032(16).start_of_day() - Clock.now())
+    expect ann_books(log_in("ann"), "a", 22).status() == 200
+    move_clock(-24h * 20)
+    scene(log_in("fresnel"), log_in("bo"))
+  })
+}
+
+test "one pair's out-of-order bookings hold up only its own choices" with scenarios {
+  with_ann_out_of_order((instructor, bo) => {
+    expect bo.put("/pairs/bo/bookings/a", `{"date": "2032-03-01"}`).status() == 200
+    break_bench(instructor, "a", 1, 1)
+    expect bo.get("/pairs/bo").json_at("bookings.a") == booking_on(1, "bench_broken")
+
+    expect instructor.put("/pairs/bo/done/a", "").status() == 200
+    expect enrol(instructor, "cy", ["monday"]).status() == 201
+    expect instructor.put("/term", eight_mondays(a_b_c)).status() == 200
+    expect instructor.delete("/pairs/bo").status() == 200
+
+    ann = log_in("ann")
+    record = ann.get("/pairs/ann")
+    expect record.json_at("bookings.a") == booking_on(22)
+    expect record.json_at("bookings.c") == booking_on(15, "bench_broken")
+    refused = ann_books(ann, "b", 29)
+    expect refused.status() == 409 and refused.text_at("error") == "out_of_order"
+  })
+}
+
+test "a term is refused for the pair whose bookings it newly puts out of order" with scenarios {
+  with_ann_out_of_order((instructor, bo) => {
+    expect bo.put("/pairs/bo/bookings/a", `{"date": "2032-03-01"}`).status() == 200
+    expect bo.put("/pairs/bo/bookings/b", `{"date": "2032-03-08"}`).status() == 200
+
+    before = everything(instructor)
+    b_a_c = `{"a": {"after": ["b"]}, "b": {}, "c": {"after": ["a"]}}`
+    refused = instructor.put("/term", eight_mondays(b_a_c))
+    expect refused.status() == 409 and refused.text_at("error") == "out_of_order"
+    expect refused.text_at("pair") == "bo"
+    expect everything(instructor) == before
   })
 }
 

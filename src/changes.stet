@@ -29,20 +29,22 @@ inline fn settle(edit state: State, moment: Moment, change: fn(edit State)) -> S
   }
 
   state.revise(moment, revised => {
+    before = copy revised
     change(edit revised)
-    check_records(revised, moment)
+    check_records(before, revised, moment)
   })
 
   // This starts from the plans that were just saved, so it may get further than their search did.
   Settled { stranded: state.repaired(state.term.local_time(moment)).stranded }
 }
 
-fn check_records(state: State, moment: Moment) {
+fn check_records(before: State, state: State, moment: Moment) {
   claim if succeeds { state.is_in_order(state.term.local_time(moment)) }
 
+  (was, then) = (before.course(), before.term.local_time(moment))
   (course, now) = (state.course(), state.term.local_time(moment))
-  for name, pair in course.pairs {
-    found = pair.contradiction(course.term, now) else continue
+  for name, _ in course.pairs {
+    found = course.objection(now, was, then, name) else continue
     conflict = error.conflict(explain(found), code: "{found}")
     fail error.with_attachment(conflict, "pair", copy name.bytes)
   }

@@ -113,6 +113,15 @@ pub fn Pair.contradiction(self, term: Term, now: Now) -> Contradiction? {
   if @has_bookings_in_order(term, now) { none } else { :out_of_order }
 }
 
+// What in this pair's record stands in the way of a change from `before` to this course.
+pub fn Course.objection(self, now: Now, before: Course, then: Now, name: Name) -> Contradiction? {
+  require @pairs.has(name)
+  claim if result is some(:out_of_order) { promises.adds_disorder(before, then, self, now, name) }
+  claim if result is none { not promises.adds_disorder(before, then, self, now, name) }
+
+  @pairs[name].contradiction(@term, now)
+}
+
 // The other experiments whose bookings bar the pair from booking this one on that date, sorted.
 pub fn Pair.bookings_in_the_way(
   self,

@@ -2,7 +2,7 @@
 import json { Json }
 import random
 import time { Date, TimeOfDay }
-import server/scenarios { Reply, TestClient, wait }
+import server/scenarios { Reply, TestClient, move_clock, wait }
 import ./choices { Choice }
 import ./course { Course, Enrolment, Outage, Outages, Pair, Sessions, Weekday }
 import ./draws { dates, one_of, zones }
@@ -118,6 +118,32 @@ pub fn play_with_fallbacks(seed: u64) -> List<Text> {
     run.pass_time(one_of(edit run.rng, [0h, 6h, 24h]))
     run.book_the_rest(pair)
     run.take_a_step()
+  }
+
+  run.seen
+}
+
+// Here pairs miss sessions and book their prerequisites again. The clock is then set back, which
+// leaves those bookings out of order.
+pub fn play_with_the_clock_set_back(seed: u64) -> List<Text> {
+  var run = Play { rng: random.new(seed), instructor: log_in("fresnel") }
+  run.set_term(draws.term(edit run.rng))
+  for name in pair_names.first_items(2) {
+    run.enrol(name, Enrolment { weekdays: Set.of(Weekday.all) })
+    if run.rng.chance(0.8) { run.book_the_rest(name) }
+  }
+
+  run.pass_time(24h * 4)
+  for name in run.course.pairs.keys() {
+    for experiment in run.course.term.experiments.keys() {
+      if run.rng.chance(0.5) { run.book(name, experiment) }
+    }
+  }
+
+  move_clock(-24h * 4)
+  run.compare_timetable()
+  for _ in 0..8 {
+    if run.rng.chance(0.3) { run.set_term(draws.term(edit run.rng)) } else { run.take_a_step() }
   }
 
   run.seen
@@ -390,7 +416,15 @@ fn Play.settle(edit self, what: Str, reply: Reply, change: fn(edit Course), stat
   var changed = copy @course
   change(edit changed)
   now = now_in(changed.term)
-  if changed.pairs.all((_, pair) => model.contradictions(changed.term, now, pair).is_empty()) {
+  objections = Map.of(changed.pairs.keys(), name => {
+    (name, model.objections_to_change(@course, @now(), changed, now, name))
+  })
+
+  if @course.pairs.any((_, pair) => not model.disorder(@course.term, @now(), pair).is_empty()) {
+    @seen.push("out of order, then {what}: {reply.status()}")
+  }
+
+  if objections.all((_, codes) => codes.is_empty()) {
     expect reply.status() == status
     @course = changed
     expect strandings_in(reply) == model.strandings(@course, now, @shown)
@@ -399,7 +433,7 @@ fn Play.settle(edit self, what: Str, reply: Reply, change: fn(edit Course), stat
   } else {
     expect reply.status() == 409
     (code, name) = (reply.text_at("error"), Name(reply.text_at("pair")))
-    expect model.contradictions(changed.term, now, changed.pairs[name]).has(code)
+    expect objections[name].has(code)
     @seen.push("change refused: {code}")
     @compare_timetable()
   }

@@ -1373,6 +1373,18 @@ test "whatever has happened, the rest of a fallback is booked as the model says"
   expect seen.count(event => event.starts_with("the rest")) == 8
 }
 
+test "whatever is out of order, a change is refused only for what it adds" with scenarios {
+  set_time_limit(5m)
+  var seen = Set<Text>()
+  for seed in 0..80 {
+    with_server(() => seen.extend(drawn_term.play_with_the_clock_set_back(u64(seed))))
+  }
+
+  for event in ["term: 200", "term: 409", "outages: 200", "sign-off: 200", "new pair: 201"] {
+    expect seen.has("out of order, then {event}")
+  }
+}
+
 test "a pair can't tell what's been booked on afternoons that it doesn't attend" with scenarios {
   set_time_limit(5m)
   two_worlds.run(with_server, worlds => {

@@ -103,6 +103,18 @@ pub fn can_finish(course: Course, now: Now, pairs: [Name]) -> Bool {
   can_place(course.term, needs_of(course, now, pairs))
 }
 
+// Each two of the pair's bookings that are out of order.
+pub fn disorder(term: Term, now: Now, pair: Pair) -> Set<(Name, Name)> {
+  var found = Set<(Name, Name)>()
+  for name, date in pair.bookings {
+    for other, other_date in pair.bookings {
+      if now.today <= date < other_date and follows(term, name, other) { found.add((name, other)) }
+    }
+  }
+
+  found
+}
+
 // The ways in which a pair's record contradicts itself or the term.
 pub fn contradictions(term: Term, now: Now, pair: Pair) -> List<Text> {
   var found = List<Text>()
@@ -114,11 +126,10 @@ pub fn contradictions(term: Term, now: Now, pair: Pair) -> List<Text> {
     if not needs(term, pair, name) { found.push("booking_not_needed") }
     for other, other_date in pair.bookings {
       if other != name and other_date == date { found.push("pair_busy") }
-      if now.today <= date < other_date and follows(term, name, other) {
-        found.push("out_of_order")
-      }
     }
   }
+
+  if not disorder(term, now, pair).is_empty() { found.push("out_of_order") }
 
   for name, experiment in term.experiments {
     for earlier in experiment.after.difference(pair.done) {
@@ -130,6 +141,21 @@ pub fn contradictions(term: Term, now: Now, pair: Pair) -> List<Text> {
   }
 
   found
+}
+
+// Every true reason that this pair gives to refuse one of the instructor's changes. Its bookings
+// only count as out of order if two are that weren't before.
+pub fn objections_to_change(
+  before: Course,
+  then: Now,
+  after: Course,
+  now: Now,
+  name: Name,
+) -> List<Text> {
+  known = before.pairs.get(name).map(was => disorder(before.term, then, was)) else Set()
+  is_no_worse = known.has_all(disorder(after.term, now, after.pairs[name]))
+  found = contradictions(after.term, now, after.pairs[name])
+  found.filter(code => not (code == "out_of_order" and is_no_worse))
 }
 
 // Every true reason to refuse a choice. It's only said to strand a pair if nothing else is wrong.

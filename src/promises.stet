@@ -156,6 +156,26 @@ pub spec fn books_in_order(term: Term, now: Now, pair: Pair) -> Bool {
   }
 }
 
+// The pair's upcoming booking for the later experiment comes before that for the earlier.
+pub spec fn is_out_of_order(term: Term, now: Now, pair: Pair, later: Name, earlier: Name) -> Bool {
+  pair.bookings.get(later) is some(date)
+    and pair.bookings.get(earlier) is some(first)
+    and now.today <= date < first
+    and must_follow(term, later, earlier)
+}
+
+// A change has put two of the pair's bookings out of order that weren't before. It may have changed
+// the time zone, so each course has its own time.
+pub spec fn adds_disorder(before: Course, then: Now, after: Course, now: Now, name: Name) -> Bool {
+  after.pairs.get(name) is some(pair) and any later, _ in pair.bookings {
+    any earlier, _ in pair.bookings {
+      is_out_of_order(after.term, now, pair, later, earlier)
+        and not (before.pairs.get(name) is some(was)
+          and is_out_of_order(before.term, then, was, later, earlier))
+    }
+  }
+}
+
 // The pair has an upcoming booking for the other experiment, which is on that date or would be out
 // of order with a booking of this one then.
 pub spec fn is_in_the_way(

@@ -70,7 +70,7 @@ or cancels one of the two, and `move_first` leaves them out unless they clash wi
   counts as having no plan when it gets one.
 - The instructor's change is saved even if it strands a pair, unless it's a rescue. It gets 409 if it
   contradicts a pair's record, as by dropping an experiment that's booked, or putting bookings or
-  sign-offs out of order.
+  sign-offs out of order. Two bookings that were already out of order don't count against it.
 - Upcoming bookings stay in order along a whole chain of prerequisites, even if they're suspended, or
   the experiments between them aren't booked.
 - A pair's required set has to include each prerequisite that it hasn't done.

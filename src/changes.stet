@@ -28,8 +28,8 @@ inline fn settle(edit state: State, moment: Moment, change: fn(edit State)) -> S
     identical(result.stranded, state.repaired(state.term.local_time(moment)).stranded)
   }
 
+  before = copy state
   state.revise(moment, revised => {
-    before = copy revised
     change(edit revised)
     check_records(before, revised, moment)
   })
@@ -39,7 +39,9 @@ inline fn settle(edit state: State, moment: Moment, change: fn(edit State)) -> S
 }
 
 fn check_records(before: State, state: State, moment: Moment) {
-  claim if succeeds { state.is_in_order(state.term.local_time(moment)) }
+  claim if succeeds and before.is_in_order(before.term.local_time(moment)) {
+    state.is_in_order(state.term.local_time(moment))
+  }
 
   (was, then) = (before.course(), before.term.local_time(moment))
   (course, now) = (state.course(), state.term.local_time(moment))

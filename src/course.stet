@@ -45,6 +45,15 @@ pub fn Pair.needs(self, experiment: Name) -> Bool {
 
 // Records that the pair has completed an experiment, which uses up its booking.
 pub fn Pair.sign_off(edit self, experiment: Name) {
+  claim identical(@enrolment, old @enrolment)
+  claim every name: Name {
+    @done.has(name) == (name == experiment or (old @done).has(name))
+  }
+
+  claim every name: Name {
+    @bookings.get(name) == if name == experiment { none } else { (old @bookings).get(name) }
+  }
+
   @done.add(experiment)
   @bookings.swap_remove(experiment)
 }
@@ -113,13 +122,41 @@ pub fn Pair.contradiction(self, term: Term, now: Now) -> Contradiction? {
   if @has_bookings_in_order(term, now) { none } else { :out_of_order }
 }
 
-// What in this pair's record stands in the way of a change from `before` to this course.
+// What in this pair's record stands in the way of a change from `before` to this course. Bookings
+// that were already out of order don't, since no change of the instructor's put them so.
 pub fn Course.objection(self, now: Now, before: Course, then: Now, name: Name) -> Contradiction? {
   require @pairs.has(name)
   claim if result is some(:out_of_order) { promises.adds_disorder(before, then, self, now, name) }
   claim if result is none { not promises.adds_disorder(before, then, self, now, name) }
 
-  @pairs[name].contradiction(@term, now)
+  // The order is looked at last, so if that's what's found, nothing else is wrong.
+  found = @pairs[name].contradiction(@term, now)
+  is_old_fault = found is some(:out_of_order) and not @adds_disorder(now, before, then, name)
+  if is_old_fault { none } else { found }
+}
+
+fn Course.adds_disorder(self, now: Now, before: Course, then: Now, name: Name) -> Bool {
+  require @pairs.has(name)
+  claim result == promises.adds_disorder(before, then, self, now, name)
+
+  pair = @pairs[name]
+  for later, _ in pair.bookings {
+    for earlier, _ in pair.bookings {
+      if not pair.is_out_of_order(@term, now, later, earlier) { continue }
+      was = before.pairs.get(name) else return true
+      if not was.is_out_of_order(before.term, then, later, earlier) { return true }
+    }
+  }
+
+  false
+}
+
+fn Pair.is_out_of_order(self, term: Term, now: Now, later: Name, earlier: Name) -> Bool {
+  claim result == promises.is_out_of_order(term, now, self, later, earlier)
+
+  date = @bookings.get(later) else return false
+  first = @bookings.get(earlier) else return false
+  now.today <= date < first and @is_in_the_way(term, now, earlier, later, date)
 }
 
 // The other experiments whose bookings bar the pair from booking this one on that date, sorted.

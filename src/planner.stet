@@ -83,13 +83,22 @@ pub fn Planner.loosen(edit self, pair: Name, experiment: Name) {
   }
 }
 
+// The days on which any of these pairs could have a session.
+pub fn Planner.days_of(self, pairs: [Name]) -> Days {
+  var days = Days()
+  for pair in pairs {
+    for need in @needs[pair] { days = days.union(need.task.days) }
+  }
+
+  days
+}
+
 // Splits the pairs into cohorts that have no afternoon in common, and so can be planned apart. The
 // smallest come first, and each has its pairs in the course's order.
 pub fn Planner.cohorts(self) -> List<List<Name>> {
   var cohorts = List<Cohort>()
-  for name, needs in @needs {
-    var joined = Cohort { pairs: [name], days: Days() }
-    for need in needs { joined.days = joined.days.union(need.task.days) }
+  for name, _ in @needs {
+    var joined = Cohort { pairs: [name], days: @days_of([name]) }
     for at in reverse 0..cohorts.size {
       if cohorts[at].days.intersection(joined.days).is_empty() { continue }
       Cohort { pairs, days } = cohorts.remove(at)

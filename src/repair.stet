@@ -2,6 +2,7 @@
 // day that has gone by, and says who is left stranded.
 import json { Json }
 import ./course { Course, Pair, Sessions }
+import ./days { Days }
 import ./planner { Planner, max_effort }
 import ./promises
 import ./term { Name, Now }
@@ -96,11 +97,14 @@ fn fit_in_turn(
   least: Int,
 ) -> Fit {
   var timetable: Timetable = Map(), undecided = Set<Name>()
-  var latest_plans = copy held, effort_left = effort
+  var latest_plans = copy held, effort_left = effort, hard_days = List<Days>()
   for at, pairs in turns {
-    // Most turns take next to nothing, but a hard one mustn't use up what the later ones need.
-    var share = max(effort_left / min(turns.size - at, 8), least)
-    effort_left -= share
+    // Most turns take next to nothing, but a hard one mustn't use up what the later ones need. Nor
+    // may a crowd that all want the same days, so after the first few they get just the least.
+    days = planner.days_of(pairs)
+    is_in_crowd = hard_days.count(hard => days.difference(hard).is_empty()) >= 3
+    var share = if is_in_crowd { least } else { max(effort_left / min(turns.size - at, 8), least) }
+    allowed = share
     search_share = max(share / 4, least)
     match planner.decide(timetable.keys() + pairs, latest_plans, search_share, edit share) {
       :found(larger) => {
@@ -108,10 +112,13 @@ fn fit_in_turn(
         timetable = larger
       }
       :impossible => {}
-      :undecided => undecided.extend(pairs)
+      :undecided => {
+        undecided.extend(pairs)
+        hard_days.push(days)
+      }
     }
 
-    effort_left += share
+    if not is_in_crowd { effort_left -= allowed - share }
   }
 
   Fit { timetable, undecided }

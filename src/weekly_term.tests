@@ -148,12 +148,15 @@ test "an overfull weekday strands no pair that has room on another" {
   if weeks > max_weeks { return }
 
   var course = syllabus.course(1, weeks)
-  (mondays, others) = (course.pairs.keys()[..79], course.pairs.keys()[79..])
+  (mondays, others) = (course.pairs.keys()[..80], course.pairs.keys()[80..])
   for name in mondays { course.pairs[name] = pair_on([:monday]) }
   for name in others { course.pairs[name] = pair_on([:tuesday]) }
 
-  // The last pair may come on Mondays too, which ties it to the crowd.
-  course.pairs[others[20]] = pair_on([one_of(edit rng, [Weekday.monday, :friday]), :friday])
+  // One of Tuesday's pairs may come on Mondays too, which ties them all to the crowd.
+  if each(false, true) {
+    course.pairs[others[each(0, 19)]] = pair_on([:monday, :tuesday])
+  }
+
   stranded = repair(course, now, Map()).stranded.keys()
   expect not stranded.is_empty() and stranded.filter(name => others.has(name)) == []
 }

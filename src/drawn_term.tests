@@ -10,7 +10,8 @@ import ./model { benches, pair_names }
 import ./repair { Stranding }
 import ./rescue_model { Emergency }
 import ./rescue_plan { Plan }
-import ./samples { log_in, march }
+import ./samples { march }
+import ./scenes/helpers { log_in }
 import ./term { Experiment, Name, Now, Term }
 import ./timetable { Timetable }
 

@@ -1,5 +1,4 @@
-// These tests run the real server on a simulated network, disk and clock. Each begins on the
-// morning of Monday 2027-03-01.
+// Scenes, which run the real server. scenes/helpers.tests has their helpers.
 import json
 import tasks
 import time { Date }
@@ -10,37 +9,13 @@ import server/two_worlds
 import ./course { Outage, Sessions, Weekday }
 import ./drawn_term
 import ./rescue_plan { Plan }
-import ./samples { log_in, long_course }
-import ./term { Name, Term }
+import ./samples { long_course, march }
+import ./scenes/helpers {
+  a_b_c, a_then_b, any_order, book, book_the_rest, booking_on, break_bench, enrol, everything,
+  extra_for, just_a, log_in, mondays, offer, opening, short_term, term_of, with_course, with_server,
+}
+import ./term { Name }
 import ./weekly_term { day_of, large_term }
-
-const environment: List<Text> = ["INSTRUCTOR_NAME=fresnel", "INSTRUCTOR_PASSWORD=fresnel password"]
-
-fn with_server(scene: fn()) { scenarios.run(main, settings: environment, scene) }
-
-// Three Mondays and two Tuesdays. Two Monday pairs only just fit.
-const short_term = `
-  {
-    "afternoons": ["2027-03-01", "2027-03-02", "2027-03-08", "2027-03-09", "2027-03-15"],
-    "experiments": {"lenses": {}, "michelson": {"after": ["lenses"]}}
-  }
-  `
-
-fn enrol(instructor: TestClient, name: Str, weekdays: [Str]) -> Reply {
-  enrolment = json.object().put("weekdays", weekdays)
-  pair = json.object().put("name", name).put("password", "{name} password")
-  instructor.post("/pairs", pair.object("enrolment", enrolment).finish())
-}
-
-// Sets up the short term with Ann's pair and Bo's on Mondays, and passes the instructor to `scene`.
-fn with_course(scene: fn(TestClient)) {
-  with_server(() => {
-    instructor = log_in("fresnel")
-    expect instructor.put("/term", short_term).status() == 200
-    for name in ["ann", "bo"] { expect enrol(instructor, name, ["monday"]).status() == 201 }
-    scene(instructor)
-  })
-}
 
 test "the term outlasts a crash" with scenarios {
   with_server(() => {
@@ -72,7 +47,7 @@ test "a term that makes no sense is refused" with scenarios {
 }
 
 test "a pair sees its own fallback, and nobody else's" with scenarios {
-  with_course(instructor => {
+  with_course(short_term, ["ann", "bo"], instructor => {
     ann = log_in("ann")
     fallback = ann.get("/pairs/ann").json_at("fallback")
     expect fallback == instructor.get("/timetable").json_at("pairs.ann.fallback")
@@ -82,7 +57,7 @@ test "a pair sees its own fallback, and nobody else's" with scenarios {
 }
 
 test "a pair that doesn't fit is stranded until the instructor makes room" with scenarios {
-  with_course(instructor => {
+  with_course(short_term, ["ann", "bo"], instructor => {
     expect enrol(instructor, "cy", ["monday"]).text_at("stranded.cy.reason") == "crowded_out"
     expect log_in("cy").get("/pairs/cy").text_at("stranded.reason") == "crowded_out"
 
@@ -97,7 +72,7 @@ test "a pair that doesn't fit is stranded until the instructor makes room" with 
 }
 
 test "a name is taken until its pair is withdrawn, which logs the pair out" with scenarios {
-  with_course(instructor => {
+  with_course(short_term, ["ann", "bo"], instructor => {
     ann = log_in("ann")
     expect enrol(instructor, "ann", ["tuesday"]).status() == 409
     expect instructor.delete("/pairs/ann").status() == 200
@@ -107,7 +82,7 @@ test "a name is taken until its pair is withdrawn, which logs the pair out" with
 }
 
 test "a change that contradicts a pair's record isn't saved" with scenarios {
-  with_course(instructor => {
+  with_course(short_term, ["ann", "bo"], instructor => {
     before = instructor.get("/timetable").body
     reply = instructor.put("/pairs/bo/enrolment", `{"weekdays": [], "required": ["michelson"]}`)
     expect reply.status() == 409 and reply.text_at("error") == "prerequisite_not_required"
@@ -118,14 +93,8 @@ test "a change that contradicts a pair's record isn't saved" with scenarios {
   })
 }
 
-// Picks a day in March.
-fn book(client: TestClient, pair: Str, experiment: Str, day: Int) -> Reply {
-  body = json.object().put("date", "2027-03-{day.zero_pad(2)}").finish()
-  client.put("/pairs/{pair}/bookings/{experiment}", body)
-}
-
 test "a choice that would strand another pair is refused, with a safe alternative" with scenarios {
-  with_course(instructor => {
+  with_course(short_term, ["ann", "bo"], instructor => {
     (ann, bo) = (log_in("ann"), log_in("bo"))
     expect book(ann, "ann", "lenses", 1).status() == 200
 
@@ -144,7 +113,7 @@ test "a choice that would strand another pair is refused, with a safe alternativ
 }
 
 test "a refusal says what's wrong" with scenarios {
-  with_course(instructor => {
+  with_course(short_term, ["ann", "bo"], instructor => {
     (ann, bo) = (log_in("ann"), log_in("bo"))
     expect book(ann, "ann", "lenses", 8).status() == 200
     expect book(bo, "bo", "lenses", 8).text_at("error") == "bench_taken"
@@ -161,7 +130,7 @@ test "a refusal says what's wrong" with scenarios {
 }
 
 test "a pair can cancel its own booking until the session starts" with scenarios {
-  with_course(instructor => {
+  with_course(short_term, ["ann", "bo"], instructor => {
     (ann, bo) = (log_in("ann"), log_in("bo"))
     expect book(ann, "ann", "lenses", 1).status() == 200
     expect bo.delete("/pairs/ann/bookings/lenses").status() == 404
@@ -174,7 +143,7 @@ test "a pair can cancel its own booking until the session starts" with scenarios
 }
 
 test "a pair can move a session that has started, and then cancel it" with scenarios {
-  with_course(instructor => {
+  with_course(short_term, ["ann", "bo"], instructor => {
     ann = log_in("ann")
     expect instructor.delete("/pairs/bo").status() == 200
     expect book(ann, "ann", "lenses", 1).status() == 200
@@ -192,7 +161,7 @@ fn race(ann: TestClient, bo: TestClient) -> List<Reply> {
 }
 
 test "of two simultaneous choices that don't fit together, just one is confirmed" with scenarios {
-  with_course(_ => {
+  with_course(short_term, ["ann", "bo"], _ => {
     (ann, bo) = (log_in("ann"), log_in("bo"))
     replies = simulate(only: [], () => race(ann, bo))
     expect replies.map(reply => reply.status()).sorted() == [200, 409]
@@ -200,7 +169,7 @@ test "of two simultaneous choices that don't fit together, just one is confirmed
 }
 
 test "whatever fails, a confirmed choice is kept and nobody is stranded" with scenarios {
-  with_course(instructor => {
+  with_course(short_term, ["ann", "bo"], instructor => {
     (ann, bo) = (log_in("ann"), log_in("bo"))
     replies = simulate(() => race(ann, bo))
     timetable = instructor.get("/timetable")
@@ -213,7 +182,7 @@ test "whatever fails, a confirmed choice is kept and nobody is stranded" with sc
 }
 
 test "a broken bench strands a pair, and no choice is confirmed until it's mended" with scenarios {
-  with_course(instructor => {
+  with_course(short_term, ["ann", "bo"], instructor => {
     (ann, bo) = (log_in("ann"), log_in("bo"))
     expect book(ann, "ann", "lenses", 8).status() == 200
 
@@ -235,7 +204,7 @@ test "a broken bench strands a pair, and no choice is confirmed until it's mende
 }
 
 test "a pair that's stranded by its own booking can move it" with scenarios {
-  with_course(instructor => {
+  with_course(short_term, ["ann", "bo"], instructor => {
     ann = log_in("ann")
     expect instructor.delete("/pairs/bo").status() == 200
     expect book(ann, "ann", "michelson", 8).status() == 200
@@ -252,7 +221,7 @@ test "a pair that's stranded by its own booking can move it" with scenarios {
 }
 
 test "a pair that gets a plan by cancelling doesn't lose it to a new pair" with scenarios {
-  with_course(instructor => {
+  with_course(short_term, ["ann", "bo"], instructor => {
     ann = log_in("ann")
     expect book(ann, "ann", "michelson", 8).status() == 200
     postponed = instructor.put("/term", short_term.replace("03-01", "03-22"))
@@ -266,7 +235,7 @@ test "a pair that gets a plan by cancelling doesn't lose it to a new pair" with 
 }
 
 test "an outage doesn't take a plan that was remade when an afternoon went by" with scenarios {
-  with_course(instructor => {
+  with_course(short_term, ["ann", "bo"], instructor => {
     expect instructor.put("/term", short_term.replace("03-02", "03-22")).status() == 200
     expect book(log_in("ann"), "ann", "lenses", 8).status() == 200
     expect instructor.get("/pairs/bo").text_at("fallback.lenses") == "2027-03-01"
@@ -284,9 +253,8 @@ test "an outage doesn't take a plan that was remade when an afternoon went by" w
 
 test "the largest course still offers every safe date after two quiet weeks" with scenarios {
   set_time_limit(5m)
-  with_server(() => {
-    (instructor, course) = (log_in("fresnel"), long_course(100))
-    expect instructor.put("/term", json.encode(course.term)).status() == 200
+  course = long_course(100)
+  with_course(json.encode(course.term), [], instructor => {
     for name, _ in course.pairs {
       expect enrol(instructor, name, Weekday.all.map(day => day.name)).status() == 201
     }
@@ -308,16 +276,10 @@ fn enrol_the_hundred(instructor: TestClient) {
 
 // Passes the instructor to `scene`.
 fn with_large_course(scene: fn(TestClient)) {
-  with_server(() => {
-    instructor = log_in("fresnel")
-    expect put_term(instructor, large_term()).status() == 200
+  with_course(json.encode(large_term()), [], instructor => {
     enrol_the_hundred(instructor)
     scene(instructor)
   })
-}
-
-fn put_term(instructor: TestClient, term: Term) -> Reply {
-  instructor.put("/term", json.encode(term))
 }
 
 fn check_nobody_is_stranded(instructor: TestClient, reply: Reply) {
@@ -331,7 +293,7 @@ test "a new term's reply names nobody who has a fallback" with scenarios {
     instructor = log_in("fresnel")
     enrol_the_hundred(instructor)
     term = weekly_term.term_of(1, 22, 8, [(4, [0]), (6, [0, 2])])
-    check_nobody_is_stranded(instructor, put_term(instructor, term))
+    check_nobody_is_stranded(instructor, instructor.put("/term", json.encode(term)))
   })
 }
 
@@ -349,7 +311,8 @@ test "a broken bench's reply names nobody who has a fallback" with scenarios {
 test "a term with six weeks to spare strands nobody, and offers a fallback date" with scenarios {
   set_time_limit(5m)
   with_large_course(instructor => {
-    check_nobody_is_stranded(instructor, put_term(instructor, large_term(first_week: 2)))
+    shortened = json.encode(large_term(first_week: 2))
+    check_nobody_is_stranded(instructor, instructor.put("/term", shortened))
 
     pair = log_in("p00")
     fallback = pair.get("/pairs/p00").json_at("fallback.e0")
@@ -360,7 +323,8 @@ test "a term with six weeks to spare strands nobody, and offers a fallback date"
 test "a term with four weeks to spare strands nobody, and a fallback can be booked" with scenarios {
   set_time_limit(5m)
   with_large_course(instructor => {
-    check_nobody_is_stranded(instructor, put_term(instructor, large_term(first_week: 4)))
+    shortened = json.encode(large_term(first_week: 4))
+    check_nobody_is_stranded(instructor, instructor.put("/term", shortened))
 
     kill()
     start([])
@@ -372,11 +336,9 @@ test "a term with four weeks to spare strands nobody, and a fallback can be book
 
 test "a pair with Tuesdays to itself isn't stranded by overfull Mondays" with scenarios {
   set_time_limit(5m)
-  with_server(() => {
-    instructor = log_in("fresnel")
-    var term = weekly_term.term_of(1, 32, 32, List.filled_by(16, at => (at + 1, [0])))
-    term.afternoons.retain(date => date.weekday() <= Weekday.tuesday.number)
-    expect put_term(instructor, term).status() == 200
+  var term = weekly_term.term_of(1, 32, 32, List.filled_by(16, at => (at + 1, [0])))
+  term.afternoons.retain(date => date.weekday() <= Weekday.tuesday.number)
+  with_course(json.encode(term), [], instructor => {
     for number in 0..99 {
       expect enrol(instructor, weekly_term.pair(number), ["monday"]).status() == 201
     }
@@ -397,7 +359,7 @@ test "a pair with Tuesdays to itself isn't stranded by overfull Mondays" with sc
 }
 
 test "a change of term or enrolment can suspend a booking, but can't drop it" with scenarios {
-  with_course(instructor => {
+  with_course(short_term, ["ann", "bo"], instructor => {
     ann = log_in("ann")
     expect book(ann, "ann", "lenses", 8).status() == 200
     emptied = instructor.put("/term", `{"afternoons": [], "experiments": {}}`)
@@ -414,17 +376,10 @@ test "a change of term or enrolment can suspend a booking, but can't drop it" wi
 }
 
 test "a suspended booking stays after its prerequisite's prerequisite" with scenarios {
-  with_course(instructor => {
+  with_course(short_term, ["ann", "bo"], instructor => {
     ann = log_in("ann")
     expect instructor.delete("/pairs/bo").status() == 200
-    longer = `
-      {
-        "afternoons": ["2027-03-01", "2027-03-08", "2027-03-15", "2027-03-22", "2027-03-29",
-          "2027-04-05"],
-        "experiments": {"a": {}, "b": {"after": ["a"]}, "c": {"after": ["b"]}}
-      }
-      `
-    expect instructor.put("/term", longer).status() == 200
+    expect instructor.put("/term", term_of(mondays(6), a_b_c)).status() == 200
     expect book(ann, "ann", "c", 15).status() == 200
 
     // The pair could finish from the 22nd, but would be due at c first if that bench were mended.
@@ -435,134 +390,98 @@ test "a suspended booking stays after its prerequisite's prerequisite" with scen
   })
 }
 
-// A day of March 2032, which also begins on a Monday.
-fn in_2032(day: Int) -> Date { Date.of(2032, 3, day) else panic("March has that day") }
-
-// Ann's pair has a term of Mondays to itself. `scene` gets the instructor and the pair.
-fn with_ann_alone(mondays: Size, experiments: Str, scene: fn(TestClient, TestClient)) {
-  with_server(() => {
-    instructor = log_in("fresnel")
-    afternoons =
-      List.filled_by(mondays, week => in_2032(1).plus_days(7 * week) else panic("that's in 2032"))
-    term = `{"afternoons": ` + json.encode(afternoons) + `, "experiments": ` + experiments + "}"
-    expect instructor.put("/term", term).status() == 200
-    expect enrol(instructor, "ann", ["monday"]).status() == 201
-    scene(instructor, log_in("ann"))
-  })
-}
-
-fn ann_books(ann: TestClient, experiment: Str, day: Int) -> Reply {
-  ann.put("/pairs/ann/bookings/{experiment}", json.object().put("date", in_2032(day)).finish())
-}
-
-fn break_bench(instructor: TestClient, bench: Str, first_day: Int, last_day: Int) {
-  outages = [Outage { from: in_2032(first_day), through: in_2032(last_day) }]
-  body = json.object().put("outages", outages).finish()
-  expect instructor.put("/benches/{bench}", body).status() == 200
-}
-
 fn anns_options(client: TestClient, experiment: Str) -> Text {
   client.get("/pairs/ann/options/{experiment}").body
 }
 
-// The options, when nobody is stranded.
-fn offer(safe_days: [Int], move_first: [Str]) -> Text {
-  json.object()
-    .put("safe_dates", safe_days.map(in_2032))
-    .put("already_stranded", 0)
-    .put("move_first", move_first)
-    .finish()
-}
-
 test "a pair is told of a suspended booking on its fallback's afternoon" with scenarios {
-  with_ann_alone(2, `{"a": {}, "b": {}}`, (instructor, ann) => {
-    expect ann_books(ann, "a", 1).status() == 200
+  with_course(term_of(mondays(2), any_order), ["ann"], instructor => {
+    ann = log_in("ann")
+    expect book(ann, "ann", "a", 1).status() == 200
     break_bench(instructor, "a", 1, 1)
 
     barred = `{"safe_dates":[],"already_stranded":0,"move_first":["a"]}`
     expect anns_options(ann, "b") == barred and anns_options(instructor, "b") == barred
-    refused = ann_books(ann, "b", 1)
+    refused = book(ann, "ann", "b", 1)
     expect refused.status() == 409 and refused.text_at("error") == "pair_busy"
     expect refused.json_at("alternatives") == barred
     expect anns_options(ann, "a") == offer([8], [])
 
-    expect ann_books(ann, "a", 8).status() == 200
+    expect book(ann, "ann", "a", 8).status() == 200
     expect anns_options(ann, "b") == offer([1], [])
-    expect ann_books(ann, "b", 1).status() == 200
+    expect book(ann, "ann", "b", 1).status() == 200
   })
 }
 
 test "a pair is told of a booking that's too early, along a whole chain" with scenarios {
-  with_ann_alone(
-    7,
-    `{"a": {}, "b": {"after": ["a"]}, "c": {"after": ["b"]}}`,
-    (instructor, ann) => {
-      expect ann_books(ann, "c", 15).status() == 200
-      break_bench(instructor, "c", 15, 15)
-      break_bench(instructor, "a", 1, 15)
+  with_course(term_of(mondays(7), a_b_c), ["ann"], instructor => {
+    ann = log_in("ann")
+    expect book(ann, "ann", "c", 15).status() == 200
+    break_bench(instructor, "c", 15, 15)
+    break_bench(instructor, "a", 1, 15)
 
-      for experiment in ["a", "b"] { expect anns_options(ann, experiment) == offer([], ["c"]) }
-      refused = ann_books(ann, "a", 22)
-      expect refused.status() == 409 and refused.text_at("error") == "out_of_order"
-      expect refused.json_at("alternatives") == offer([], ["c"])
+    for experiment in ["a", "b"] { expect anns_options(ann, experiment) == offer([], ["c"]) }
+    refused = book(ann, "ann", "a", 22)
+    expect refused.status() == 409 and refused.text_at("error") == "out_of_order"
+    expect refused.json_at("alternatives") == offer([], ["c"])
 
-      expect ann.delete("/pairs/ann/bookings/c").status() == 204
-      expect anns_options(ann, "a") == offer([22, 29], [])
-    },
-  )
+    expect ann.delete("/pairs/ann/bookings/c").status() == 204
+    expect anns_options(ann, "a") == offer([22, 29], [])
+  })
 }
 
 test "a pair is told of every booking that's in the way" with scenarios {
-  with_ann_alone(
-    6,
-    `{"a": {}, "b": {"after": ["a"]}, "c": {"after": ["a"]}}`,
-    (instructor, ann) => {
-      expect ann_books(ann, "c", 15).status() == 200
-      expect ann_books(ann, "b", 8).status() == 200
-      break_bench(instructor, "b", 8, 8)
-      break_bench(instructor, "c", 15, 15)
-      break_bench(instructor, "a", 1, 15)
+  experiments = `{"a": {}, "b": {"after": ["a"]}, "c": {"after": ["a"]}}`
+  with_course(term_of(mondays(6), experiments), ["ann"], instructor => {
+    ann = log_in("ann")
+    expect book(ann, "ann", "c", 15).status() == 200
+    expect book(ann, "ann", "b", 8).status() == 200
+    break_bench(instructor, "b", 8, 8)
+    break_bench(instructor, "c", 15, 15)
+    break_bench(instructor, "a", 1, 15)
 
-      expect anns_options(ann, "a") == offer([], ["b", "c"])
-      expect ann.delete("/pairs/ann/bookings/b").status() == 204
-      expect anns_options(ann, "a") == offer([], ["c"])
-      expect ann.delete("/pairs/ann/bookings/c").status() == 204
-      expect anns_options(ann, "a") == offer([22], [])
-    },
-  )
+    expect anns_options(ann, "a") == offer([], ["b", "c"])
+    expect ann.delete("/pairs/ann/bookings/b").status() == 204
+    expect anns_options(ann, "a") == offer([], ["c"])
+    expect ann.delete("/pairs/ann/bookings/c").status() == 204
+    expect anns_options(ann, "a") == offer([22], [])
+  })
 }
 
 test "a pair is told of a prerequisite's booking that's in the way" with scenarios {
-  with_ann_alone(3, `{"a": {}, "b": {"after": ["a"]}}`, (instructor, ann) => {
-    expect ann_books(ann, "a", 8).status() == 200
+  with_course(term_of(mondays(3), a_then_b), ["ann"], instructor => {
+    ann = log_in("ann")
+    expect book(ann, "ann", "a", 8).status() == 200
     break_bench(instructor, "a", 8, 15)
     break_bench(instructor, "b", 15, 15)
 
     expect anns_options(ann, "b") == offer([], ["a"])
-    expect ann_books(ann, "a", 1).status() == 200
+    expect book(ann, "ann", "a", 1).status() == 200
     expect anns_options(ann, "b") == offer([8], [])
   })
 }
 
 test "a suspended booking that isn't in the way isn't named" with scenarios {
-  with_ann_alone(3, `{"a": {}, "b": {}}`, (instructor, ann) => {
-    expect ann_books(ann, "a", 1).status() == 200
-    expect ann_books(ann, "b", 8).status() == 200
+  with_course(term_of(mondays(3), any_order), ["ann"], instructor => {
+    ann = log_in("ann")
+    expect book(ann, "ann", "a", 1).status() == 200
+    expect book(ann, "ann", "b", 8).status() == 200
     break_bench(instructor, "a", 1, 1)
     expect anns_options(ann, "b") == offer([8, 15], [])
   })
 }
 
 test "a stranded pair has no fallback for a booking to be in the way of" with scenarios {
-  with_ann_alone(2, `{"a": {}, "b": {}}`, (instructor, ann) => {
-    expect ann_books(ann, "a", 1).status() == 200
+  with_course(term_of(mondays(2), any_order), ["ann"], instructor => {
+    ann = log_in("ann")
+    expect book(ann, "ann", "a", 1).status() == 200
     break_bench(instructor, "a", 1, 8)
     expect anns_options(ann, "b") == `{"safe_dates":[],"already_stranded":1,"move_first":[]}`
   })
 }
 
 test "a booking is in the way until midnight, and can be cancelled until then" with scenarios {
-  with_course(instructor => {
+  with_course(short_term, ["ann", "bo"], instructor => {
     expect instructor.delete("/pairs/bo").status() == 200
     expect instructor.put("/term", short_term.replace("03-02", "03-22")).status() == 200
     expect book(log_in("ann"), "ann", "michelson", 8).status() == 200
@@ -586,11 +505,12 @@ test "a booking is in the way until midnight, and can be cancelled until then" w
 }
 
 test "a pair is told what's in its way while another is stranded, unless it's done" with scenarios {
-  with_ann_alone(2, `{"a": {}, "b": {}}`, (instructor, ann) => {
-    expect ann_books(ann, "a", 1).status() == 200
+  with_course(term_of(mondays(2), any_order), ["ann"], instructor => {
+    ann = log_in("ann")
+    expect book(ann, "ann", "a", 1).status() == 200
     break_bench(instructor, "a", 1, 1)
     expect enrol(instructor, "bo", ["tuesday"]).status() == 201
-    expect ann_books(ann, "b", 15).json_at("alternatives")
+    expect book(ann, "ann", "b", 15).json_at("alternatives")
       == `{"safe_dates":[],"already_stranded":1,"move_first":["a"]}`
 
     expect instructor.put("/pairs/ann/done/b", "").status() == 200
@@ -598,47 +518,20 @@ test "a pair is told what's in its way while another is stranded, unless it's do
   })
 }
 
-// A course in March 2032, whose pairs attend on Mondays. `scene` gets the instructor.
-fn with_march(days: [Int], experiments: Str, pairs: [Str], scene: fn(TestClient)) {
-  with_server(() => {
-    instructor = log_in("fresnel")
-    set_march(instructor, days, experiments)
-    for name in pairs { expect enrol(instructor, name, ["monday"]).status() == 201 }
-    scene(instructor)
-  })
-}
-
-fn set_march(instructor: TestClient, days: [Int], experiments: Str) {
-  afternoons = json.encode(days.map(in_2032))
-  term = `{"afternoons": ` + afternoons + `, "experiments": ` + experiments + "}"
-  expect instructor.put("/term", term).status() == 200
-}
-
 // Bo's pair has booked the second of two Mondays, and the bench is broken on the first.
 fn with_ann_stranded(scene: fn(TestClient)) {
-  with_march([1, 8], `{"a": {}}`, ["ann", "bo"], instructor => {
-    expect log_in("bo").put("/pairs/bo/bookings/a", `{"date": "2032-03-08"}`).status() == 200
+  with_course(term_of(mondays(2), just_a), ["ann", "bo"], instructor => {
+    expect book(log_in("bo"), "bo", "a", 8).status() == 200
     break_bench(instructor, "a", 1, 1)
     scene(instructor)
   })
 }
 
-// All that the instructor can see of the course.
-fn everything(instructor: TestClient) -> List<Text> {
-  ["/term", "/benches", "/timetable"].map(path => instructor.get(path).body)
-}
-
 fn dates_from_april(count: Size) -> List<Date> {
-  List.filled_by(count, at => in_2032(31).plus_days(1 + at) else panic("that's in 2032"))
+  List.filled_by(count, at => march(31).plus_days(1 + at) else panic("that's within a year"))
 }
 
-fn opening(dates: [Date]) -> Text { json.object().put("open", dates).finish() }
-
-fn extra_for(pair: Str, dates: [Date]) -> Text {
-  json.object().object("extra", json.object().put(pair, dates)).finish()
-}
-
-const tuesday_for_ann = `{"open": ["2032-03-09"], "extra": {"ann": ["2032-03-09"]}}`
+const tuesday_for_ann = `{"open": ["2027-03-09"], "extra": {"ann": ["2027-03-09"]}}`
 
 test "a rescue adds its dates in one change, which outlasts a crash" with scenarios {
   with_ann_stranded(instructor => {
@@ -648,10 +541,10 @@ test "a rescue adds its dates in one change, which outlasts a crash" with scenar
     kill()
     start([])
     ann = log_in("ann")
-    expect ann.get("/pairs/ann").text_at("fallback.a") == "2032-03-09"
-    expect ann_books(ann, "a", 9).status() == 200
+    expect ann.get("/pairs/ann").text_at("fallback.a") == "2027-03-09"
+    expect book(ann, "ann", "a", 9).status() == 200
     expect instructor.get("/pairs/bo").json_at("bookings.a")
-      == `{"date":"2032-03-08","status":"confirmed"}`
+      == `{"date":"2027-03-08","status":"confirmed"}`
 
     before = everything(instructor)
     for body in [tuesday_for_ann, `{}`] { expect instructor.post("/rescue", body).status() == 200 }
@@ -663,14 +556,14 @@ test "a rescue may name any pair, and ignores a plan's other parts" with scenari
   with_ann_stranded(instructor => {
     edited = `
       {
-        "open": ["2032-03-15", "2032-03-15", "2032-03-08"], "extra": {"bo": ["2032-03-10"]},
+        "open": ["2027-03-15", "2027-03-15", "2027-03-08"], "extra": {"bo": ["2027-03-10"]},
         "cancel": {"bo": ["a"], "nobody": ["z"]}, "minimal": false
       }
       `
     expect instructor.post("/rescue", edited).status() == 200
-    expect instructor.get("/term").json_at("afternoons") == json.encode([1, 8, 15].map(in_2032))
+    expect instructor.get("/term").json_at("afternoons") == json.encode([1, 8, 15].map(march))
     record = instructor.get("/pairs/bo")
-    expect record.json_at("enrolment.extra") == `["2032-03-10"]`
+    expect record.json_at("enrolment.extra") == `["2027-03-10"]`
     expect record.text_at("bookings.a.status") == "confirmed"
   })
 }
@@ -680,7 +573,7 @@ test "a rescue that's refused saves nothing" with scenarios {
     before = everything(instructor)
     expect log_in("ann").post("/rescue", tuesday_for_ann).status() == 403
 
-    half = instructor.post("/rescue", opening([in_2032(9)]))
+    half = instructor.post("/rescue", opening([march(9)]))
     expect half.status() == 409 and half.text_at("error") == "would_strand"
     expect half.text_at("message") == "With those dates, some pair still couldn't finish."
     expect half.json_at("stranded") == `{"ann":{"reason":"no_afternoon_left","unavailable":["a"]}}`
@@ -695,8 +588,8 @@ test "a rescue that's refused saves nothing" with scenarios {
     }
 
     for name in ["cy", "Not a name"] {
-      body = json.object().put("open", [in_2032(15)])
-      extra = json.object().put(name, [in_2032(15)])
+      body = json.object().put("open", [march(15)])
+      extra = json.object().put(name, [march(15)])
       expect instructor.post("/rescue", body.object("extra", extra).finish()).status() == 404
     }
 
@@ -722,7 +615,7 @@ test "whatever fails, a rescue is saved whole or not at all" with scenarios {
     before = everything(instructor)
     reply = simulate(() => instructor.post("/rescue", tuesday_for_ann))
     if reply.end is :status(200) or everything(instructor) != before {
-      expect instructor.get("/pairs/ann").json_at("fallback") == `{"a":"2032-03-09"}`
+      expect instructor.get("/pairs/ann").json_at("fallback") == `{"a":"2027-03-09"}`
     }
   })
 }
@@ -732,15 +625,15 @@ fn ask_for_plan(client: TestClient, dates: [Date]) -> Reply {
 }
 
 fn plan_with(instructor: TestClient, days: [Int]) -> Reply {
-  ask_for_plan(instructor, days.map(in_2032))
+  ask_for_plan(instructor, days.map(march))
 }
 
 // A minimal plan, in which only Ann's pair has steps of its own.
 fn anns_plan(open: [Int] = [], extra: [Int] = [], cancel: [Str] = []) -> Text {
   var extras = json.object(), cancels = json.object()
-  if not extra.is_empty() { extras = extras.put("ann", extra.map(in_2032)) }
+  if not extra.is_empty() { extras = extras.put("ann", extra.map(march)) }
   if not cancel.is_empty() { cancels = cancels.put("ann", cancel) }
-  plan = json.object().put("open", open.map(in_2032)).object("extra", extras)
+  plan = json.object().put("open", open.map(march)).object("extra", extras)
   plan.object("cancel", cancels).put("minimal", true).finish()
 }
 
@@ -749,20 +642,20 @@ test "a plan opens a pair's own weekday, or another that it's then to attend" wi
     before = everything(instructor)
     monday = plan_with(instructor, [15])
     expect monday.status() == 200
-    expect monday.body == `{"open":["2032-03-15"],"extra":{},"cancel":{},"minimal":true}`
+    expect monday.body == `{"open":["2027-03-15"],"extra":{},"cancel":{},"minimal":true}`
     tuesday = plan_with(instructor, [9]).body
     expect tuesday == anns_plan(open: [9], extra: [9])
     expect everything(instructor) == before
 
     expect instructor.post("/rescue", tuesday).status() == 200
-    expect instructor.get("/pairs/ann").text_at("fallback.a") == "2032-03-09"
+    expect instructor.get("/pairs/ann").text_at("fallback.a") == "2027-03-09"
     expect plan_with(instructor, [9, 15]).body == anns_plan()
   })
 }
 
 test "a pair's absence wins over an offered date" with scenarios {
   with_ann_stranded(instructor => {
-    enrolment = `{"weekdays": ["monday"], "absent": ["2032-03-09"]}`
+    enrolment = `{"weekdays": ["monday"], "absent": ["2027-03-09"]}`
     expect instructor.put("/pairs/ann/enrolment", enrolment).status() == 200
     for refused in [plan_with(instructor, [9]), plan_with(instructor, [])] {
       expect refused.status() == 409 and refused.text_at("error") == "no_plan"
@@ -776,26 +669,24 @@ test "a pair's absence wins over an offered date" with scenarios {
 }
 
 test "a plan doesn't open a date that's already in the term" with scenarios {
-  with_march([1, 2], `{"a": {}}`, ["ann"], instructor => {
+  with_course(term_of([1, 2].map(march), just_a), ["ann"], instructor => {
     break_bench(instructor, "a", 1, 1)
     expect plan_with(instructor, [2]).body == anns_plan(extra: [2])
   })
 }
 
-const a_then_b = `{"a": {}, "b": {"after": ["a"]}}`
-
 // Ann's pair has booked a and then b on the first two Mondays, and loses the first of those.
-fn with_b_too_soon(days: [Int], scene: fn(TestClient)) {
-  with_march(days, a_then_b, ["ann"], instructor => {
+fn with_b_too_soon(weeks: Size, scene: fn(TestClient)) {
+  with_course(term_of(mondays(weeks), a_then_b), ["ann"], instructor => {
     ann = log_in("ann")
-    expect ann_books(ann, "a", 1).status() == 200 and ann_books(ann, "b", 8).status() == 200
+    expect book(ann, "ann", "a", 1).status() == 200 and book(ann, "ann", "b", 8).status() == 200
     break_bench(instructor, "a", 1, 1)
     scene(instructor)
   })
 }
 
 test "a plan keeps a booking if it can, and a rescue waits for a cancellation" with scenarios {
-  with_b_too_soon([1, 8], instructor => {
+  with_b_too_soon(2, instructor => {
     expect plan_with(instructor, [2, 15]).body == anns_plan(open: [2], extra: [2])
     plan = plan_with(instructor, [15]).body
     expect plan == anns_plan(open: [15], cancel: ["b"])
@@ -808,20 +699,20 @@ test "a plan keeps a booking if it can, and a rescue waits for a cancellation" w
 
     expect instructor.delete("/pairs/ann/bookings/b").status() == 204
     expect instructor.post("/rescue", plan).status() == 200
-    expect instructor.get("/pairs/ann").json_at("fallback") == `{"a":"2032-03-08","b":"2032-03-15"}`
+    expect instructor.get("/pairs/ann").json_at("fallback") == `{"a":"2027-03-08","b":"2027-03-15"}`
   })
 }
 
 test "a plan may be just a cancellation" with scenarios {
-  with_b_too_soon([1, 8, 15], instructor => {
+  with_b_too_soon(3, instructor => {
     expect plan_with(instructor, []).body == anns_plan(cancel: ["b"])
   })
 }
 
 test "a plan allows for a booking that would stand again" with scenarios {
-  with_march([1, 8, 15], a_then_b, ["ann"], instructor => {
-    expect ann_books(log_in("ann"), "b", 8).status() == 200
-    set_march(instructor, [1, 15], a_then_b)
+  with_course(term_of(mondays(3), a_then_b), ["ann"], instructor => {
+    expect book(log_in("ann"), "ann", "b", 8).status() == 200
+    expect instructor.put("/term", term_of([1, 15].map(march), a_then_b)).status() == 200
     break_bench(instructor, "a", 1, 1)
     expect plan_with(instructor, [8]).body == anns_plan(open: [8], cancel: ["b"])
     expect plan_with(instructor, [22]).body == anns_plan(open: [22])
@@ -830,20 +721,20 @@ test "a plan allows for a booking that would stand again" with scenarios {
 }
 
 test "a plan gives two pairs an afternoon each" with scenarios {
-  with_march([1, 8], `{"a": {}}`, ["ann", "bo"], instructor => {
+  with_course(term_of(mondays(2), just_a), ["ann", "bo"], instructor => {
     break_bench(instructor, "a", 1, 8)
     plan = json.decode<Plan>(plan_with(instructor, [16, 17, 18]).body)
     expect plan.minimal and plan.cancel.is_empty() and plan.open.size == 2
     expect plan.extra.map((name, dates) => (name, dates.size)) == [("ann", 1), ("bo", 1)]
     expect (plan.extra["ann"] + plan.extra["bo"]).sorted() == plan.open
-    expect plan.open.all(date => in_2032(16) <= date <= in_2032(18))
+    expect plan.open.all(date => march(16) <= date <= march(18))
 
     refused = plan_with(instructor, [16])
     expect refused.status() == 409 and refused.text_at("error") == "no_plan"
     expect refused.json_at("stranded") == `{"bo":{"reason":"crowded_out","unavailable":[]}}`
 
     before = everything(instructor)
-    too_few = instructor.post("/rescue", opening([in_2032(15)]))
+    too_few = instructor.post("/rescue", opening([march(15)]))
     expect too_few.status() == 409 and too_few.text_at("error") == "would_strand"
     expect everything(instructor) == before
   })
@@ -852,7 +743,7 @@ test "a plan gives two pairs an afternoon each" with scenarios {
 test "only the instructor gets a plan, and only for dates that could be added" with scenarios {
   with_ann_stranded(instructor => {
     expect plan_with(log_in("ann"), [15]).status() == 403
-    late = instructor.post("/rescue/plan", `{"dates": ["2032-03-15", "2020-03-02"]}`)
+    late = instructor.post("/rescue/plan", `{"dates": ["2027-03-15", "2020-03-02"]}`)
     expect late.status() == 409 and late.text_at("error") == "too_late"
     expect ask_for_plan(instructor, dates_from_april(255)).status() == 400
     expect ask_for_plan(instructor, dates_from_april(254)).status() == 200
@@ -867,15 +758,9 @@ test "only the instructor gets a plan, and only for dates that could be added" w
   })
 }
 
-const any_order = `{"a": {}, "b": {}}`
-
-fn book_the_rest(client: TestClient, pair: Str) -> Reply {
-  client.post("/pairs/{pair}/bookings", "")
-}
-
 // Ann's pair asks for the rest of its fallback, and gets just these days.
 fn check_ann_gets(ann: TestClient, days: [(Name, Int)]) {
-  booked = Map.of(days, ((experiment, day)) => (experiment, in_2032(day)))
+  booked = Map.of(days, ((experiment, day)) => (experiment, march(day)))
   reply = book_the_rest(ann, "ann")
   expect reply.status() == 200
     and json.decode<Map<Text, Sessions>>(reply.body) == Map.of_pairs([(Text("booked"), booked)])
@@ -890,14 +775,11 @@ fn check_ann_is_refused(instructor: TestClient, ann: TestClient, code: Str) {
   expect everything(instructor) == before
 }
 
-fn booking_on(day: Int, status: Str = "confirmed") -> Text {
-  json.object().put("date", in_2032(day)).put("status", status).finish()
-}
-
 test "a pair books its whole fallback in one request, which outlasts a crash" with scenarios {
-  with_ann_alone(2, a_then_b, (_, ann) => {
+  with_course(term_of(mondays(2), a_then_b), ["ann"], _ => {
+    ann = log_in("ann")
     reply = book_the_rest(ann, "ann")
-    expect reply.status() == 200 and reply.body == `{"booked":{"a":"2032-03-01","b":"2032-03-08"}}`
+    expect reply.status() == 200 and reply.body == `{"booked":{"a":"2027-03-01","b":"2027-03-08"}}`
     record = ann.get("/pairs/ann")
     expect record.json_at("bookings.a") == booking_on(1)
     expect record.json_at("bookings.b") == booking_on(8)
@@ -911,15 +793,16 @@ test "a pair books its whole fallback in one request, which outlasts a crash" wi
 }
 
 test "the rest of a fallback leaves out what's booked" with scenarios {
-  with_ann_alone(3, `{"a": {}, "b": {"after": ["a"]}, "c": {"after": ["b"]}}`, (_, ann) => {
-    expect ann_books(ann, "b", 8).status() == 200
+  with_course(term_of(mondays(3), a_b_c), ["ann"], _ => {
+    ann = log_in("ann")
+    expect book(ann, "ann", "b", 8).status() == 200
     check_ann_gets(ann, [("a", 1), ("c", 15)])
     expect ann.get("/pairs/ann").json_at("bookings.b") == booking_on(8)
   })
 }
 
 test "a pair books the fallback that it read, and nobody else's" with scenarios {
-  with_march([1, 8], any_order, ["ann", "bo"], _ => {
+  with_course(term_of(mondays(2), any_order), ["ann", "bo"], _ => {
     (ann, bo) = (log_in("ann"), log_in("bo"))
     fallback = ann.get("/pairs/ann").json_at("fallback")
     anns = book_the_rest(ann, "ann")
@@ -933,7 +816,9 @@ test "a pair books the fallback that it read, and nobody else's" with scenarios 
 }
 
 test "the rest of a fallback is just what's needed, and can be cancelled" with scenarios {
-  with_ann_alone(2, `{"a": {}, "b": {"after": ["a"]}, "c": {}}`, (instructor, ann) => {
+  experiments = `{"a": {}, "b": {"after": ["a"]}, "c": {}}`
+  with_course(term_of(mondays(2), experiments), ["ann"], instructor => {
+    ann = log_in("ann")
     enrolment = `{"weekdays": ["monday"], "required": ["a", "b"]}`
     expect instructor.put("/pairs/ann/enrolment", enrolment).status() == 200
     expect instructor.put("/pairs/ann/done/a", "").status() == 200
@@ -944,25 +829,27 @@ test "the rest of a fallback is just what's needed, and can be cancelled" with s
 }
 
 test "the rest of a fallback leaves a suspended booking alone" with scenarios {
-  with_ann_alone(3, any_order, (instructor, ann) => {
-    expect ann_books(ann, "a", 1).status() == 200
+  with_course(term_of(mondays(3), any_order), ["ann"], instructor => {
+    ann = log_in("ann")
+    expect book(ann, "ann", "a", 1).status() == 200
     break_bench(instructor, "a", 1, 1)
     break_bench(instructor, "b", 1, 8)
     check_ann_gets(ann, [("b", 15)])
     record = ann.get("/pairs/ann")
     expect record.json_at("bookings.a") == booking_on(1, "bench_broken")
-    expect record.text_at("fallback.a") == "2032-03-08"
+    expect record.text_at("fallback.a") == "2027-03-08"
   })
 }
 
 test "a stranded pair has no fallback to book until it's rescued" with scenarios {
-  with_ann_alone(2, any_order, (instructor, ann) => {
+  with_course(term_of(mondays(2), any_order), ["ann"], instructor => {
+    ann = log_in("ann")
     break_bench(instructor, "a", 1, 8)
     break_bench(instructor, "b", 1, 1)
     check_ann_is_refused(instructor, ann, "stranded")
     expect ann.get("/pairs/ann").json_at("bookings") == `{}`
 
-    expect instructor.post("/rescue", opening([in_2032(15)])).status() == 200
+    expect instructor.post("/rescue", opening([march(15)])).status() == 200
     check_ann_gets(ann, [("a", 15), ("b", 8)])
 
     // It's refused even with nothing to book.
@@ -972,7 +859,7 @@ test "a stranded pair has no fallback to book until it's rescued" with scenarios
 }
 
 test "only the pair itself may book the rest of its fallback" with scenarios {
-  with_march([1, 8], any_order, ["ann", "bo"], instructor => {
+  with_course(term_of(mondays(2), any_order), ["ann", "bo"], instructor => {
     before = everything(instructor)
     expect book_the_rest(instructor, "ann").status() == 403
     expect book_the_rest(log_in("bo"), "ann").status() == 404
@@ -984,8 +871,10 @@ test "only the pair itself may book the rest of its fallback" with scenarios {
 }
 
 test "none of a fallback is booked while it shares an afternoon with a booking" with scenarios {
-  with_ann_alone(3, `{"a": {}, "b": {}, "c": {}}`, (instructor, ann) => {
-    expect ann_books(ann, "a", 1).status() == 200
+  experiments = `{"a": {}, "b": {}, "c": {}}`
+  with_course(term_of(mondays(3), experiments), ["ann"], instructor => {
+    ann = log_in("ann")
+    expect book(ann, "ann", "a", 1).status() == 200
     break_bench(instructor, "a", 1, 1)
     check_ann_is_refused(instructor, ann, "pair_busy")
 
@@ -995,13 +884,15 @@ test "none of a fallback is booked while it shares an afternoon with a booking" 
 }
 
 test "none of a fallback is booked while it's out of order with a booking" with scenarios {
-  with_ann_alone(4, a_then_b, (instructor, ann) => {
+  with_course(term_of(mondays(4), a_then_b), ["ann"], instructor => {
+    ann = log_in("ann")
+
     // Either the booking is too early for its prerequisite's fallback, or it's too late for b's.
     if each(true, false) {
-      expect ann_books(ann, "b", 8).status() == 200
+      expect book(ann, "ann", "b", 8).status() == 200
       for bench in ["a", "b"] { break_bench(instructor, bench, 1, 8) }
     } else {
-      expect ann_books(ann, "a", 15).status() == 200
+      expect book(ann, "ann", "a", 15).status() == 200
       for bench in ["a", "b"] { break_bench(instructor, bench, 15, 22) }
     }
 
@@ -1010,7 +901,8 @@ test "none of a fallback is booked while it's out of order with a booking" with 
 }
 
 test "a fallback isn't booked while another pair is stranded" with scenarios {
-  with_ann_alone(2, a_then_b, (instructor, ann) => {
+  with_course(term_of(mondays(2), a_then_b), ["ann"], instructor => {
+    ann = log_in("ann")
     expect enrol(instructor, "bo", ["tuesday"]).status() == 201
     check_ann_is_refused(instructor, ann, "would_strand")
     expect instructor.delete("/pairs/bo").status() == 200
@@ -1023,7 +915,7 @@ test "a fallback isn't booked while another pair is stranded" with scenarios {
 }
 
 test "the fallback that's booked is the one shown after an afternoon has gone by" with scenarios {
-  with_course(instructor => {
+  with_course(short_term, ["ann", "bo"], instructor => {
     expect instructor.delete("/pairs/bo").status() == 200
     has_missed = each(true, false)
     if has_missed {
@@ -1045,7 +937,7 @@ test "the fallback that's booked is the one shown after an afternoon has gone by
 }
 
 test "of simultaneous requests for the rest, each session is booked once" with scenarios {
-  with_march([1, 8], any_order, ["ann", "bo"], instructor => {
+  with_course(term_of(mondays(2), any_order), ["ann", "bo"], instructor => {
     names = ["ann", "bo", "ann"]
     (clients, before) = (names.map(name => log_in(name)), instructor.get("/timetable"))
     replies =
@@ -1058,7 +950,7 @@ test "of simultaneous requests for the rest, each session is booked once" with s
 
 test "whatever fails, and whatever another pair picks, the rest is booked whole or not at all"
     with scenarios {
-  with_march([1, 8], any_order, ["ann", "bo"], instructor => {
+  with_course(term_of(mondays(2), any_order), ["ann", "bo"], instructor => {
     (ann, bo) = (log_in("ann"), log_in("bo"))
     wanted = json.object().put("date", ann.get("/pairs/ann").text_at("fallback.a")).finish()
     replies = simulate(() => tasks.map_index(2, turn => {
@@ -1086,7 +978,7 @@ test "whatever fails, and whatever another pair picks, the rest is booked whole 
 }
 
 test "an outage needs a real bench, and dates in order" with scenarios {
-  with_course(instructor => {
+  with_course(short_term, ["ann", "bo"], instructor => {
     backward = `{"outages": [{"from": "2027-03-08", "through": "2027-03-01"}]}`
     expect instructor.put("/benches/lenses", backward).status() == 400
     expect instructor.put("/benches/prisms", `{"outages": []}`).status() == 404
@@ -1094,42 +986,32 @@ test "an outage needs a real bench, and dates in order" with scenarios {
 }
 
 test "a bench's outages come back with its experiment" with scenarios {
-  with_march([1, 8, 15], any_order, ["ann"], instructor => {
+  with_course(term_of(mondays(3), any_order), ["ann"], instructor => {
     break_bench(instructor, "a", 1, 8)
-    set_march(instructor, [1, 8, 15], `{"b": {}}`)
+    expect instructor.put("/term", term_of(mondays(3), `{"b": {}}`)).status() == 200
     expect instructor.get("/benches").body == `{"b":{"outages":[]}}`
     expect instructor.put("/benches/a", `{"outages": []}`).status() == 404
 
     kill()
     start([])
-    set_march(instructor, [1, 8, 15], any_order)
+    expect instructor.put("/term", term_of(mondays(3), any_order)).status() == 200
     expect instructor.get("/benches").json_at("a.outages")
-      == `[{"from":"2032-03-01","through":"2032-03-08"}]`
-    refused = ann_books(log_in("ann"), "a", 1)
+      == `[{"from":"2027-03-01","through":"2027-03-08"}]`
+    refused = book(log_in("ann"), "ann", "a", 1)
     expect refused.status() == 409 and refused.text_at("error") == "bench_broken"
     expect refused.json_at("alternatives") == offer([15], [])
   })
 }
 
-fn eight_mondays(experiments: Str) -> Text {
-  afternoons = json.encode(List.filled_by(8, at => day_of(1 + at, 0)))
-  `{"afternoons": ` + afternoons + `, "experiments": ` + experiments + "}"
-}
-
-const a_b_c = `{"a": {}, "b": {"after": ["a"]}, "c": {"after": ["b"]}}`
-
 // Ann's pair has booked c on the 15th and a on the 22nd. The first version allowed that. Here it
 // books a once c is missed, and the clock is then set back. `scene` gets the instructor and Bo.
 fn with_ann_out_of_order(scene: fn(TestClient, TestClient)) {
-  with_server(() => {
-    instructor = log_in("fresnel")
-    expect instructor.put("/term", eight_mondays(a_b_c)).status() == 200
-    for name in ["ann", "bo"] { expect enrol(instructor, name, ["monday"]).status() == 201 }
-    expect ann_books(log_in("ann"), "c", 15).status() == 200
+  with_course(term_of(mondays(8), a_b_c), ["ann", "bo"], instructor => {
+    expect book(log_in("ann"), "ann", "c", 15).status() == 200
     break_bench(instructor, "c", 15, 15)
 
-    move_clock(in_2032(16).start_of_day() - Clock.now())
-    expect ann_books(log_in("ann"), "a", 22).status() == 200
+    move_clock(march(16).start_of_day() - Clock.now())
+    expect book(log_in("ann"), "ann", "a", 22).status() == 200
     move_clock(-24h * 20)
     scene(log_in("fresnel"), log_in("bo"))
   })
@@ -1137,32 +1019,32 @@ fn with_ann_out_of_order(scene: fn(TestClient, TestClient)) {
 
 test "one pair's out-of-order bookings hold up only its own choices" with scenarios {
   with_ann_out_of_order((instructor, bo) => {
-    expect bo.put("/pairs/bo/bookings/a", `{"date": "2032-03-01"}`).status() == 200
+    expect book(bo, "bo", "a", 1).status() == 200
     break_bench(instructor, "a", 1, 1)
     expect bo.get("/pairs/bo").json_at("bookings.a") == booking_on(1, "bench_broken")
 
     expect instructor.put("/pairs/bo/done/a", "").status() == 200
     expect enrol(instructor, "cy", ["monday"]).status() == 201
-    expect instructor.put("/term", eight_mondays(a_b_c)).status() == 200
+    expect instructor.put("/term", term_of(mondays(8), a_b_c)).status() == 200
     expect instructor.delete("/pairs/bo").status() == 200
 
     ann = log_in("ann")
     record = ann.get("/pairs/ann")
     expect record.json_at("bookings.a") == booking_on(22)
     expect record.json_at("bookings.c") == booking_on(15, "bench_broken")
-    refused = ann_books(ann, "b", 29)
+    refused = book(ann, "ann", "b", 29)
     expect refused.status() == 409 and refused.text_at("error") == "out_of_order"
   })
 }
 
 test "a term is refused for the pair whose bookings it newly puts out of order" with scenarios {
   with_ann_out_of_order((instructor, bo) => {
-    expect bo.put("/pairs/bo/bookings/a", `{"date": "2032-03-01"}`).status() == 200
-    expect bo.put("/pairs/bo/bookings/b", `{"date": "2032-03-08"}`).status() == 200
+    expect book(bo, "bo", "a", 1).status() == 200
+    expect book(bo, "bo", "b", 8).status() == 200
 
     before = everything(instructor)
     b_a_c = `{"a": {"after": ["b"]}, "b": {}, "c": {"after": ["a"]}}`
-    refused = instructor.put("/term", eight_mondays(b_a_c))
+    refused = instructor.put("/term", term_of(mondays(8), b_a_c))
     expect refused.status() == 409 and refused.text_at("error") == "out_of_order"
     expect refused.text_at("pair") == "bo"
     expect everything(instructor) == before
@@ -1170,7 +1052,7 @@ test "a term is refused for the pair whose bookings it newly puts out of order" 
 }
 
 test "two pairs book, attend and finish the course" with scenarios {
-  with_course(_ => {
+  with_course(short_term, ["ann", "bo"], _ => {
     weeks: List<List<(Str, Str)>> = [
       [("ann", "lenses")],
       [("ann", "michelson"), ("bo", "lenses")],
@@ -1198,7 +1080,7 @@ test "two pairs book, attend and finish the course" with scenarios {
 }
 
 test "a session that isn't signed off by midnight counts as missed until it is" with scenarios {
-  with_course(instructor => {
+  with_course(short_term, ["ann", "bo"], instructor => {
     expect book(log_in("ann"), "ann", "lenses", 1).status() == 200
     wait(14h)
     expect instructor.get("/timetable").json_at("stranded") == `{}`
@@ -1212,7 +1094,7 @@ test "a session that isn't signed off by midnight counts as missed until it is" 
 }
 
 test "an experiment is never signed off without its prerequisite" with scenarios {
-  with_course(instructor => {
+  with_course(short_term, ["ann", "bo"], instructor => {
     (lenses, michelson) = ("/pairs/ann/done/lenses", "/pairs/ann/done/michelson")
     expect instructor.put(michelson, "").text_at("error") == "prerequisite_not_done"
     expect instructor.put(lenses, "").status() == 200
@@ -1225,7 +1107,7 @@ test "an experiment is never signed off without its prerequisite" with scenarios
 }
 
 test "a pair changes its password, and the instructor resets a forgotten one" with scenarios {
-  with_course(instructor => {
+  with_course(short_term, ["ann", "bo"], instructor => {
     change = `{"old_password": "ann password", "new_password": "fringes of light"}`
     expect log_in("ann").put("/password", change).status() == 200
     expect anonymous().post("/login", "name=ann&password=ann+password", :form).status() == 401
@@ -1250,8 +1132,9 @@ fn check_is_shut_out(name: Str, client: TestClient) {
 }
 
 test "a start that adds an instructor shuts out the last, and no other does" with scenarios {
-  with_ann_alone(2, any_order, (fresnel, ann) => {
-    expect ann_books(ann, "a", 1).status() == 200
+  with_course(term_of(mondays(2), any_order), ["ann"], fresnel => {
+    ann = log_in("ann")
+    expect book(ann, "ann", "a", 1).status() == 200
     before = everything(fresnel)
 
     restart_as("fresnel", "another password")
@@ -1281,7 +1164,8 @@ type Starts = List<Start> where it.size <= 6
 
 test "whatever the starts, only the last instructor to be added has access" (starts: Starts)
     with scenarios {
-  with_ann_alone(2, any_order, (fresnel, ann) => {
+  with_course(term_of(mondays(2), any_order), ["ann"], fresnel => {
+    ann = log_in("ann")
     before = everything(fresnel)
     var added: List<(Text, TestClient)> = [("fresnel", fresnel)]
     for Start { name, has_short_password, after_crash } in starts {
@@ -1305,7 +1189,7 @@ test "whatever the starts, only the last instructor to be added has access" (sta
 }
 
 test "whatever fails as an instructor is added, there's just one" with scenarios {
-  with_ann_alone(2, any_order, (fresnel, _) => {
+  with_course(term_of(mondays(2), any_order), ["ann"], fresnel => {
     simulate(() => restart_as("young", "young password"))
     is_added = try_login("young", "young password").status() == 200
     expect fresnel.get("/timetable").status() == if is_added { 401 } else { 200 }
@@ -1460,7 +1344,7 @@ fn set_up_pair(name: Str) -> Customer {
   date = pair.get("/pairs/{name}/options/lenses").text_at("safe_dates.0")
   _ = pair.put("/pairs/{name}/bookings/lenses", json.object().put("date", date).finish())
   _ = pair.get("/pairs/{name}")
-  _ = instructor.post("/rescue", extra_for(name, [samples.march(16)]))
+  _ = instructor.post("/rescue", extra_for(name, [march(16)]))
   Customer {
     people: [pair],
     staff: [instructor],

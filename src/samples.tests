@@ -1,6 +1,5 @@
 // Courses for the other tests. They're in March 2027, which begins on a Monday.
 import time { Date }
-import server/scenarios { TestClient, anonymous, as_user }
 import ./course { Course, Enrolment, Pair, Weekday }
 import ./term { Experiment, Name, Now, Term, max_afternoons }
 
@@ -40,9 +39,4 @@ pub fn long_course(pair_count: Size) -> Course {
 
   for number in 0..pair_count { course.pairs[Name("pair-{number}")] = pair_on(Weekday.all) }
   course
-}
-
-pub fn log_in(name: Str) -> TestClient {
-  as_user(name)
-    .with_login(anonymous().post("/login", "name={name}&password={name}+password", :form))
 }

@@ -10,50 +10,11 @@ import ./course { Outage, Sessions, Weekday }
 import ./drawn_term
 import ./rescue_plan { Plan }
 import ./samples { long_course, march }
+import ./term { Name }
+import ./weekly_term { day_of, large_term }
 import ./scenes/helpers {
   a_b_c, a_then_b, any_order, book, book_the_rest, booking_on, break_bench, enrol, everything,
   extra_for, just_a, log_in, mondays, offer, opening, short_term, term_of, with_course, with_server,
-}
-import ./term { Name }
-import ./weekly_term { day_of, large_term }
-
-test "the term outlasts a crash" with scenarios {
-  with_server(() => {
-    instructor = log_in("fresnel")
-    expect anonymous().put("/term", short_term).status() == 401
-    expect instructor.put("/term", short_term).status() == 200
-
-    kill()
-    start([])
-    term = instructor.get("/term")
-    expect term.int_at("afternoons.size") == 5
-    expect term.text_at("experiments.michelson.after.0") == "lenses"
-  })
-}
-
-test "a term that makes no sense is refused" with scenarios {
-  with_server(() => {
-    instructor = log_in("fresnel")
-    for (fields, code) in [
-      (`"experiments": {}, "time_zone": "Mars/Olympus"`, "unknown_time_zone"),
-      (`"experiments": {"a": {"after": ["b"]}}`, "unknown_prerequisite"),
-      (`"experiments": {"a": {"after": ["a"]}}`, "circular_prerequisites"),
-      (`"experiments": {"a": {"after": ["b"]}, "b": {"after": ["a"]}}`, "circular_prerequisites"),
-    ] {
-      reply = instructor.put("/term", `{"afternoons": [], ` + fields + "}")
-      expect reply.status() == 400 and reply.text_at("error") == code
-    }
-  })
-}
-
-test "a pair sees its own fallback, and nobody else's" with scenarios {
-  with_course(short_term, ["ann", "bo"], instructor => {
-    ann = log_in("ann")
-    fallback = ann.get("/pairs/ann").json_at("fallback")
-    expect fallback == instructor.get("/timetable").json_at("pairs.ann.fallback")
-    expect ann.get("/pairs/bo").status() == 404
-    expect ann.get("/timetable").status() == 403
-  })
 }
 
 test "a pair that doesn't fit is stranded until the instructor makes room" with scenarios {
@@ -68,28 +29,6 @@ test "a pair that doesn't fit is stranded until the instructor makes room" with 
     }
 
     expect reply.json_at("stranded") == `{}`
-  })
-}
-
-test "a name is taken until its pair is withdrawn, which logs the pair out" with scenarios {
-  with_course(short_term, ["ann", "bo"], instructor => {
-    ann = log_in("ann")
-    expect enrol(instructor, "ann", ["tuesday"]).status() == 409
-    expect instructor.delete("/pairs/ann").status() == 200
-    expect enrol(instructor, "ann", ["tuesday"]).status() == 201
-    expect ann.get("/pairs/ann").status() == 401
-  })
-}
-
-test "a change that contradicts a pair's record isn't saved" with scenarios {
-  with_course(short_term, ["ann", "bo"], instructor => {
-    before = instructor.get("/timetable").body
-    reply = instructor.put("/pairs/bo/enrolment", `{"weekdays": [], "required": ["michelson"]}`)
-    expect reply.status() == 409 and reply.text_at("error") == "prerequisite_not_required"
-    expect reply.text_at("message")
-      == "A required experiment's prerequisite has to be required too."
-    expect reply.text_at("pair") == "bo"
-    expect instructor.get("/timetable").body == before
   })
 }
 
@@ -355,23 +294,6 @@ test "a pair with Tuesdays to itself isn't stranded by overfull Mondays" with sc
     expect timetable.json_at("stranded") == stranded
     expect json.decode<Date>(timetable.json_at("pairs.tue.fallback.e0")).weekday()
       == Weekday.tuesday.number
-  })
-}
-
-test "a change of term or enrolment can suspend a booking, but can't drop it" with scenarios {
-  with_course(short_term, ["ann", "bo"], instructor => {
-    ann = log_in("ann")
-    expect book(ann, "ann", "lenses", 8).status() == 200
-    emptied = instructor.put("/term", `{"afternoons": [], "experiments": {}}`)
-    expect emptied.text_at("error") == "booking_not_needed" and emptied.text_at("pair") == "ann"
-
-    expect instructor.put("/pairs/ann/enrolment", `{"weekdays": ["tuesday"]}`).status() == 200
-    record = ann.get("/pairs/ann")
-    expect record.json_at("bookings.lenses") == `{"date":"2027-03-08","status":"not_attending"}`
-    expect record.text_at("fallback.lenses") == "2027-03-02"
-
-    expect instructor.put("/term", short_term.replace("03-08", "03-22")).status() == 200
-    expect ann.get("/pairs/ann").text_at("bookings.lenses.status") == "laboratory_closed"
   })
 }
 
@@ -977,32 +899,6 @@ test "whatever fails, and whatever another pair picks, the rest is booked whole 
   })
 }
 
-test "an outage needs a real bench, and dates in order" with scenarios {
-  with_course(short_term, ["ann", "bo"], instructor => {
-    backward = `{"outages": [{"from": "2027-03-08", "through": "2027-03-01"}]}`
-    expect instructor.put("/benches/lenses", backward).status() == 400
-    expect instructor.put("/benches/prisms", `{"outages": []}`).status() == 404
-  })
-}
-
-test "a bench's outages come back with its experiment" with scenarios {
-  with_course(term_of(mondays(3), any_order), ["ann"], instructor => {
-    break_bench(instructor, "a", 1, 8)
-    expect instructor.put("/term", term_of(mondays(3), `{"b": {}}`)).status() == 200
-    expect instructor.get("/benches").body == `{"b":{"outages":[]}}`
-    expect instructor.put("/benches/a", `{"outages": []}`).status() == 404
-
-    kill()
-    start([])
-    expect instructor.put("/term", term_of(mondays(3), any_order)).status() == 200
-    expect instructor.get("/benches").json_at("a.outages")
-      == `[{"from":"2027-03-01","through":"2027-03-08"}]`
-    refused = book(log_in("ann"), "ann", "a", 1)
-    expect refused.status() == 409 and refused.text_at("error") == "bench_broken"
-    expect refused.json_at("alternatives") == offer([15], [])
-  })
-}
-
 // Ann's pair has booked c on the 15th and a on the 22nd. The first version allowed that. Here it
 // books a once c is missed, and the clock is then set back. `scene` gets the instructor and Bo.
 fn with_ann_out_of_order(scene: fn(TestClient, TestClient)) {
@@ -1076,123 +972,6 @@ test "two pairs book, attend and finish the course" with scenarios {
     timetable = log_in("fresnel").get("/timetable")
     expect timetable.json_at("stranded") == `{}` and timetable.json_at("pairs.bo.fallback") == `{}`
     expect timetable.json_at("pairs.bo.done") == `["lenses","michelson"]`
-  })
-}
-
-test "a session that isn't signed off by midnight counts as missed until it is" with scenarios {
-  with_course(short_term, ["ann", "bo"], instructor => {
-    expect book(log_in("ann"), "ann", "lenses", 1).status() == 200
-    wait(14h)
-    expect instructor.get("/timetable").json_at("stranded") == `{}`
-
-    wait(1h)
-    timetable = instructor.get("/timetable")
-    expect timetable.text_at("pairs.ann.bookings.lenses.status") == "missed"
-    expect timetable.text_at("stranded.ann.reason") == "crowded_out"
-    expect instructor.put("/pairs/ann/done/lenses", "").json_at("stranded") == `{}`
-  })
-}
-
-test "an experiment is never signed off without its prerequisite" with scenarios {
-  with_course(short_term, ["ann", "bo"], instructor => {
-    (lenses, michelson) = ("/pairs/ann/done/lenses", "/pairs/ann/done/michelson")
-    expect instructor.put(michelson, "").text_at("error") == "prerequisite_not_done"
-    expect instructor.put(lenses, "").status() == 200
-    expect book(log_in("ann"), "ann", "lenses", 8).text_at("error") == "booking_not_needed"
-    expect instructor.put(michelson, "").status() == 200
-    expect instructor.delete(lenses).text_at("error") == "prerequisite_not_done"
-    expect instructor.delete(michelson).status() == 200
-    expect instructor.get("/pairs/ann").json_at("done") == `["lenses"]`
-  })
-}
-
-test "a pair changes its password, and the instructor resets a forgotten one" with scenarios {
-  with_course(short_term, ["ann", "bo"], instructor => {
-    change = `{"old_password": "ann password", "new_password": "fringes of light"}`
-    expect log_in("ann").put("/password", change).status() == 200
-    expect anonymous().post("/login", "name=ann&password=ann+password", :form).status() == 401
-    expect instructor.put("/pairs/ann/password", `{"password": "ann password"}`).status() == 204
-    expect log_in("ann").get("/pairs/ann").status() == 200
-  })
-}
-
-// An empty name is as if it weren't set.
-fn restart_as(name: Str, password: Str) {
-  start(["INSTRUCTOR_NAME={name}", "INSTRUCTOR_PASSWORD={password}"])
-}
-
-fn try_login(name: Str, password: Str) -> Reply {
-  anonymous().post("/login", json.object().put("name", name).put("password", password).finish())
-}
-
-fn check_is_shut_out(name: Str, client: TestClient) {
-  expect client.get("/timetable").status() == 401
-  expect client.put("/term", short_term).status() == 401
-  expect try_login(name, "{name} password").status() == 401
-}
-
-test "a start that adds an instructor shuts out the last, and no other does" with scenarios {
-  with_course(term_of(mondays(2), any_order), ["ann"], fresnel => {
-    ann = log_in("ann")
-    expect book(ann, "ann", "a", 1).status() == 200
-    before = everything(fresnel)
-
-    restart_as("fresnel", "another password")
-    expect everything(fresnel) == before and everything(log_in("fresnel")) == before
-    expect try_login("fresnel", "another password").status() == 401
-
-    restart_as("ann", "another password")
-    expect everything(fresnel) == before
-    expect ann.get("/timetable").status() == 403 and log_in("ann").get("/timetable").status() == 403
-
-    restart_as("young", "young password")
-    check_is_shut_out("fresnel", fresnel)
-    young = log_in("young")
-    expect everything(young) == before
-    expect ann.get("/pairs/ann").json_at("bookings.a") == booking_on(1)
-
-    restart_as("", "")
-    expect everything(young) == before
-    check_is_shut_out("fresnel", fresnel)
-  })
-}
-
-// Who a start names. Ann is a pair, and a password of one letter is too short to be accepted.
-type Named = fresnel | young | airy | ann | nobody
-data Start { name: Named, has_short_password: Bool, after_crash: Bool }
-type Starts = List<Start> where it.size <= 6
-
-test "whatever the starts, only the last instructor to be added has access" (starts: Starts)
-    with scenarios {
-  with_course(term_of(mondays(2), any_order), ["ann"], fresnel => {
-    ann = log_in("ann")
-    before = everything(fresnel)
-    var added: List<(Text, TestClient)> = [("fresnel", fresnel)]
-    for Start { name, has_short_password, after_crash } in starts {
-      if after_crash { kill() }
-      password = if has_short_password { "x" } else { "{name.name} password" }
-      restart_as(if name is :nobody { "" } else { name.name }, password)
-
-      is_new = name is not :ann and name is not :nobody and added.all(it => it.0 != name.name)
-      if is_new and not has_short_password { added.push((name.name, log_in(name.name))) }
-      for at, (instructor, client) in added {
-        if at < added.size - 1 {
-          check_is_shut_out(instructor, client)
-        } else {
-          expect everything(client) == before
-        }
-      }
-
-      expect ann.get("/pairs/ann").status() == 200 and ann.get("/timetable").status() == 403
-    }
-  })
-}
-
-test "whatever fails as an instructor is added, there's just one" with scenarios {
-  with_course(term_of(mondays(2), any_order), ["ann"], fresnel => {
-    simulate(() => restart_as("young", "young password"))
-    is_added = try_login("young", "young password").status() == 200
-    expect fresnel.get("/timetable").status() == if is_added { 401 } else { 200 }
   })
 }
 

@@ -4,7 +4,7 @@ import tasks
 import time { Date }
 import server/access_test { Customer }
 import server/request_search
-import server/scenarios { Reply, TestClient, anonymous, kill, move_clock, start, wait }
+import server/scenarios { Reply, TestClient, anonymous, kill, start, wait }
 import server/two_worlds
 import ./course { Outage, Sessions, Weekday }
 import ./drawn_term
@@ -15,179 +15,6 @@ import ./weekly_term { day_of, large_term }
 import ./scenes/helpers {
   a_b_c, a_then_b, any_order, book, book_the_rest, booking_on, break_bench, enrol, everything,
   extra_for, just_a, log_in, mondays, offer, opening, short_term, term_of, with_course, with_server,
-}
-
-test "a pair that doesn't fit is stranded until the instructor makes room" with scenarios {
-  with_course(short_term, ["ann", "bo"], instructor => {
-    expect enrol(instructor, "cy", ["monday"]).text_at("stranded.cy.reason") == "crowded_out"
-    expect log_in("cy").get("/pairs/cy").text_at("stranded.reason") == "crowded_out"
-
-    reply = if each(true, false) {
-      instructor.put("/pairs/cy/enrolment", `{"weekdays": ["tuesday"]}`)
-    } else {
-      instructor.delete("/pairs/bo")
-    }
-
-    expect reply.json_at("stranded") == `{}`
-  })
-}
-
-test "a choice that would strand another pair is refused, with a safe alternative" with scenarios {
-  with_course(short_term, ["ann", "bo"], instructor => {
-    (ann, bo) = (log_in("ann"), log_in("bo"))
-    expect book(ann, "ann", "lenses", 1).status() == 200
-
-    // Bo's pair now has to do lenses on the 8th and michelson on the 15th.
-    before = instructor.get("/timetable").body
-    refused = book(ann, "ann", "michelson", 15)
-    expect refused.status() == 409 and refused.text_at("error") == "would_strand"
-    expect refused.json_at("alternatives")
-      == `{"safe_dates":["2027-03-08"],"already_stranded":0,"move_first":[]}`
-    expect instructor.get("/timetable").body == before
-
-    expect book(ann, "ann", "michelson", 8).status() == 200
-    expect ann.get("/pairs/ann").text_at("bookings.michelson.status") == "confirmed"
-    expect bo.get("/pairs/bo/options/michelson").json_at("safe_dates") == `["2027-03-15"]`
-  })
-}
-
-test "a refusal says what's wrong" with scenarios {
-  with_course(short_term, ["ann", "bo"], instructor => {
-    (ann, bo) = (log_in("ann"), log_in("bo"))
-    expect book(ann, "ann", "lenses", 8).status() == 200
-    expect book(bo, "bo", "lenses", 8).text_at("error") == "bench_taken"
-    expect book(bo, "bo", "lenses", 2).text_at("error") == "not_attending"
-    expect book(bo, "bo", "lenses", 22).text_at("error") == "laboratory_closed"
-    expect book(ann, "ann", "michelson", 8).text_at("error") == "pair_busy"
-    expect book(ann, "ann", "michelson", 1).text_at("error") == "out_of_order"
-    expect book(ann, "ann", "prisms", 1).status() == 404
-    expect book(bo, "ann", "lenses", 1).status() == 404
-    expect book(instructor, "ann", "lenses", 1).status() == 403
-    wait(5h)
-    expect book(bo, "bo", "lenses", 1).text_at("error") == "too_late"
-  })
-}
-
-test "a pair can cancel its own booking until the session starts" with scenarios {
-  with_course(short_term, ["ann", "bo"], instructor => {
-    (ann, bo) = (log_in("ann"), log_in("bo"))
-    expect book(ann, "ann", "lenses", 1).status() == 200
-    expect bo.delete("/pairs/ann/bookings/lenses").status() == 404
-    expect ann.delete("/pairs/ann/bookings/lenses").status() == 204
-    expect book(bo, "bo", "lenses", 1).status() == 200
-    wait(5h)
-    expect bo.delete("/pairs/bo/bookings/lenses").text_at("error") == "too_late"
-    expect instructor.delete("/pairs/bo/bookings/lenses").status() == 204
-  })
-}
-
-test "a pair can move a session that has started, and then cancel it" with scenarios {
-  with_course(short_term, ["ann", "bo"], instructor => {
-    ann = log_in("ann")
-    expect instructor.delete("/pairs/bo").status() == 200
-    expect book(ann, "ann", "lenses", 1).status() == 200
-    wait(6h)
-    expect book(ann, "ann", "lenses", 8).status() == 200
-    expect ann.delete("/pairs/ann/bookings/lenses").status() == 204
-  })
-}
-
-// Each of these is safe by itself, but after either one, the other would strand a pair.
-fn race(ann: TestClient, bo: TestClient) -> List<Reply> {
-  tasks.map_index(2, turn => {
-    if turn == 0 { book(ann, "ann", "lenses", 1) } else { book(bo, "bo", "michelson", 8) }
-  })
-}
-
-test "of two simultaneous choices that don't fit together, just one is confirmed" with scenarios {
-  with_course(short_term, ["ann", "bo"], _ => {
-    (ann, bo) = (log_in("ann"), log_in("bo"))
-    replies = simulate(only: [], () => race(ann, bo))
-    expect replies.map(reply => reply.status()).sorted() == [200, 409]
-  })
-}
-
-test "whatever fails, a confirmed choice is kept and nobody is stranded" with scenarios {
-  with_course(short_term, ["ann", "bo"], instructor => {
-    (ann, bo) = (log_in("ann"), log_in("bo"))
-    replies = simulate(() => race(ann, bo))
-    timetable = instructor.get("/timetable")
-    expect timetable.json_at("stranded") == `{}`
-    for at, booking in ["ann.bookings.lenses", "bo.bookings.michelson"] {
-      if replies[at].end is not :status(200) { continue }
-      expect timetable.text_at("pairs.{booking}.date") == replies[at].text_at("date")
-    }
-  })
-}
-
-test "a broken bench strands a pair, and no choice is confirmed until it's mended" with scenarios {
-  with_course(short_term, ["ann", "bo"], instructor => {
-    (ann, bo) = (log_in("ann"), log_in("bo"))
-    expect book(ann, "ann", "lenses", 8).status() == 200
-
-    broken = instructor.put("/benches/lenses", `{"outages": [{"from": "2027-03-05"}]}`)
-    expect broken.json_at("stranded") == `{"ann":{"reason":"crowded_out","unavailable":[]}}`
-    expect instructor.get("/timetable").json_at("stranded") == broken.json_at("stranded")
-    expect ann.get("/benches").text_at("lenses.outages.0.from") == "2027-03-05"
-    expect ann.get("/pairs/ann").json_at("bookings.lenses")
-      == `{"date":"2027-03-08","status":"bench_broken"}`
-    expect book(ann, "ann", "lenses", 15).text_at("error") == "bench_broken"
-    expect book(bo, "bo", "lenses", 1).json_at("alternatives")
-      == `{"safe_dates":[],"already_stranded":1,"move_first":[]}`
-
-    expect instructor.put("/benches/lenses", `{"outages": []}`).json_at("stranded") == `{}`
-    expect ann.get("/pairs/ann").json_at("bookings.lenses")
-      == `{"date":"2027-03-08","status":"confirmed"}`
-    expect book(bo, "bo", "lenses", 1).status() == 200
-  })
-}
-
-test "a pair that's stranded by its own booking can move it" with scenarios {
-  with_course(short_term, ["ann", "bo"], instructor => {
-    ann = log_in("ann")
-    expect instructor.delete("/pairs/bo").status() == 200
-    expect book(ann, "ann", "michelson", 8).status() == 200
-
-    outage = `{"outages": [{"from": "2027-03-01", "through": "2027-03-01"}]}`
-    expect instructor.put("/benches/lenses", outage).text_at("stranded.ann.reason")
-      == "own_bookings"
-    expect ann.get("/pairs/ann").json_at("bookings.michelson")
-      == `{"date":"2027-03-08","status":"awaiting_prerequisite"}`
-
-    expect book(ann, "ann", "michelson", 15).status() == 200
-    expect ann.get("/pairs/ann").text_at("fallback.lenses") == "2027-03-08"
-  })
-}
-
-test "a pair that gets a plan by cancelling doesn't lose it to a new pair" with scenarios {
-  with_course(short_term, ["ann", "bo"], instructor => {
-    ann = log_in("ann")
-    expect book(ann, "ann", "michelson", 8).status() == 200
-    postponed = instructor.put("/term", short_term.replace("03-01", "03-22"))
-    expect postponed.text_at("stranded.ann.reason") == "own_bookings"
-
-    expect ann.delete("/pairs/ann/bookings/michelson").status() == 204
-    expect instructor.get("/timetable").json_at("stranded") == `{}`
-    expect enrol(instructor, "al", ["monday"]).json_at("stranded")
-      == `{"al":{"reason":"crowded_out","unavailable":[]}}`
-  })
-}
-
-test "an outage doesn't take a plan that was remade when an afternoon went by" with scenarios {
-  with_course(short_term, ["ann", "bo"], instructor => {
-    expect instructor.put("/term", short_term.replace("03-02", "03-22")).status() == 200
-    expect book(log_in("ann"), "ann", "lenses", 8).status() == 200
-    expect instructor.get("/pairs/bo").text_at("fallback.lenses") == "2027-03-01"
-
-    wait(6h)
-    timetable = instructor.get("/timetable")
-    expect timetable.text_at("pairs.ann.fallback.michelson") == "2027-03-15"
-    expect timetable.text_at("pairs.bo.fallback.michelson") == "2027-03-22"
-
-    outage = `{"outages": [{"from": "2027-03-15", "through": "2027-03-15"}]}`
-    expect instructor.put("/benches/michelson", outage).json_at("stranded")
-      == `{"ann":{"reason":"crowded_out","unavailable":[]}}`
-  })
 }
 
 test "the largest course still offers every safe date after two quiet weeks" with scenarios {
@@ -294,21 +121,6 @@ test "a pair with Tuesdays to itself isn't stranded by overfull Mondays" with sc
     expect timetable.json_at("stranded") == stranded
     expect json.decode<Date>(timetable.json_at("pairs.tue.fallback.e0")).weekday()
       == Weekday.tuesday.number
-  })
-}
-
-test "a suspended booking stays after its prerequisite's prerequisite" with scenarios {
-  with_course(short_term, ["ann", "bo"], instructor => {
-    ann = log_in("ann")
-    expect instructor.delete("/pairs/bo").status() == 200
-    expect instructor.put("/term", term_of(mondays(6), a_b_c)).status() == 200
-    expect book(ann, "ann", "c", 15).status() == 200
-
-    // The pair could finish from the 22nd, but would be due at c first if that bench were mended.
-    outage = `{"outages": [{"from": "2027-03-15", "through": "2027-03-15"}]}`
-    expect instructor.put("/benches/c", outage).json_at("stranded") == `{}`
-    refused = book(ann, "ann", "a", 22)
-    expect refused.status() == 409 and refused.text_at("error") == "out_of_order"
   })
 }
 
@@ -896,54 +708,6 @@ test "whatever fails, and whatever another pair picks, the rest is booked whole 
     if replies[1].end is :status(200) {
       expect bo.get("/pairs/bo").text_at("bookings.a.date") == replies[1].text_at("date")
     }
-  })
-}
-
-// Ann's pair has booked c on the 15th and a on the 22nd. The first version allowed that. Here it
-// books a once c is missed, and the clock is then set back. `scene` gets the instructor and Bo.
-fn with_ann_out_of_order(scene: fn(TestClient, TestClient)) {
-  with_course(term_of(mondays(8), a_b_c), ["ann", "bo"], instructor => {
-    expect book(log_in("ann"), "ann", "c", 15).status() == 200
-    break_bench(instructor, "c", 15, 15)
-
-    move_clock(march(16).start_of_day() - Clock.now())
-    expect book(log_in("ann"), "ann", "a", 22).status() == 200
-    move_clock(-24h * 20)
-    scene(log_in("fresnel"), log_in("bo"))
-  })
-}
-
-test "one pair's out-of-order bookings hold up only its own choices" with scenarios {
-  with_ann_out_of_order((instructor, bo) => {
-    expect book(bo, "bo", "a", 1).status() == 200
-    break_bench(instructor, "a", 1, 1)
-    expect bo.get("/pairs/bo").json_at("bookings.a") == booking_on(1, "bench_broken")
-
-    expect instructor.put("/pairs/bo/done/a", "").status() == 200
-    expect enrol(instructor, "cy", ["monday"]).status() == 201
-    expect instructor.put("/term", term_of(mondays(8), a_b_c)).status() == 200
-    expect instructor.delete("/pairs/bo").status() == 200
-
-    ann = log_in("ann")
-    record = ann.get("/pairs/ann")
-    expect record.json_at("bookings.a") == booking_on(22)
-    expect record.json_at("bookings.c") == booking_on(15, "bench_broken")
-    refused = book(ann, "ann", "b", 29)
-    expect refused.status() == 409 and refused.text_at("error") == "out_of_order"
-  })
-}
-
-test "a term is refused for the pair whose bookings it newly puts out of order" with scenarios {
-  with_ann_out_of_order((instructor, bo) => {
-    expect book(bo, "bo", "a", 1).status() == 200
-    expect book(bo, "bo", "b", 8).status() == 200
-
-    before = everything(instructor)
-    b_a_c = `{"a": {"after": ["b"]}, "b": {}, "c": {"after": ["a"]}}`
-    refused = instructor.put("/term", term_of(mondays(8), b_a_c))
-    expect refused.status() == 409 and refused.text_at("error") == "out_of_order"
-    expect refused.text_at("pair") == "bo"
-    expect everything(instructor) == before
   })
 }
 

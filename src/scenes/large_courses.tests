@@ -1,0 +1,115 @@
+// Courses of a hundred pairs, where the search has real work to do.
+import json
+import time { Date }
+import server/scenarios { Reply, TestClient, kill, start, wait }
+import /src/course { Outage, Sessions, Weekday }
+import /src/samples { long_course }
+import /src/weekly_term { day_of, large_term }
+import ./helpers { book_the_rest, enrol, log_in, with_course, with_server }
+
+fn enrol_the_hundred(instructor: TestClient) {
+  for number in 0..weekly_term.pair_count {
+    weekday = weekly_term.weekday_of(number).name
+    expect enrol(instructor, weekly_term.pair(number), [weekday]).status() == 201
+  }
+}
+
+// Passes the instructor to `scene`.
+fn with_large_course(scene: fn(TestClient)) {
+  with_course(json.encode(large_term()), [], instructor => {
+    enrol_the_hundred(instructor)
+    scene(instructor)
+  })
+}
+
+fn check_nobody_is_stranded(instructor: TestClient, reply: Reply) {
+  expect instructor.get("/timetable").json_at("stranded") == `{}`
+  expect reply.json_at("stranded") == `{}`
+}
+
+test "the largest course still offers every safe date after two quiet weeks" with scenarios {
+  set_time_limit(5m)
+  course = long_course(100)
+  with_course(json.encode(course.term), [], instructor => {
+    for name, _ in course.pairs {
+      expect enrol(instructor, name, Weekday.all.map(day => day.name)).status() == 201
+    }
+
+    // Any afternoon that's left will do, once there have been enough for the 16 basic experiments.
+    wait(24h * 14)
+    options = log_in("pair-0").get("/pairs/pair-0/options/more-0")
+    expect options.int_at("already_stranded") == 0
+    expect options.int_at("safe_dates.size") == 256 - 14 - 16
+  })
+}
+
+test "a new term's reply names nobody who has a fallback" with scenarios {
+  set_time_limit(5m)
+  with_server(() => {
+    instructor = log_in("fresnel")
+    enrol_the_hundred(instructor)
+    term = weekly_term.term_of(1, 22, 8, [(4, [0]), (6, [0, 2])])
+    check_nobody_is_stranded(instructor, instructor.put("/term", json.encode(term)))
+  })
+}
+
+test "a broken bench's reply names nobody who has a fallback" with scenarios {
+  set_time_limit(5m)
+  with_large_course(instructor => {
+    for week in 1..=4 {
+      outages = [Outage { from: day_of(1, 0), through: day_of(week, 4) }]
+      reply = instructor.put("/benches/e0", json.object().put("outages", outages).finish())
+      check_nobody_is_stranded(instructor, reply)
+    }
+  })
+}
+
+test "a term with six weeks to spare strands nobody, and offers a fallback date" with scenarios {
+  set_time_limit(5m)
+  with_large_course(instructor => {
+    shortened = json.encode(large_term(first_week: 2))
+    check_nobody_is_stranded(instructor, instructor.put("/term", shortened))
+
+    pair = log_in("p00")
+    fallback = pair.get("/pairs/p00").json_at("fallback.e0")
+    expect pair.get("/pairs/p00/options/e0").json_at("safe_dates").contains(fallback)
+  })
+}
+
+test "a term with four weeks to spare strands nobody, and a fallback can be booked" with scenarios {
+  set_time_limit(5m)
+  with_large_course(instructor => {
+    shortened = json.encode(large_term(first_week: 4))
+    check_nobody_is_stranded(instructor, instructor.put("/term", shortened))
+
+    kill()
+    start([])
+    expect instructor.get("/timetable").json_at("stranded") == `{}`
+    expect instructor.post("/rescue", `{}`).status() == 200
+    expect json.decode<Sessions>(book_the_rest(log_in("p00"), "p00").json_at("booked")).size == 24
+  })
+}
+
+test "a pair with Tuesdays to itself isn't stranded by overfull Mondays" with scenarios {
+  set_time_limit(5m)
+  var term = weekly_term.term_of(1, 32, 32, List.filled_by(16, at => (at + 1, [0])))
+  term.afternoons.retain(date => date.weekday() <= Weekday.tuesday.number)
+  with_course(json.encode(term), [], instructor => {
+    for number in 0..99 {
+      expect enrol(instructor, weekly_term.pair(number), ["monday"]).status() == 201
+    }
+
+    tue = `
+      {
+        "name": "tue", "password": "tue password",
+        "enrolment": {"weekdays": ["tuesday"], "required": ["e0"]}
+      }
+      `
+    stranded = instructor.post("/pairs", tue).json_at("stranded")
+    expect not stranded.contains(`"tue"`)
+    timetable = instructor.get("/timetable")
+    expect timetable.json_at("stranded") == stranded
+    expect json.decode<Date>(timetable.json_at("pairs.tue.fallback.e0")).weekday()
+      == Weekday.tuesday.number
+  })
+}

@@ -1,9 +1,10 @@
 import random
 import ./course { Enrolment, Pair }
 import ./draws { one_of }
+import ./large_samples { long_course }
 import ./model { benches, pair_names }
 import ./repair { Repair, repair }
-import ./samples { long_course, march, morning_of, pair_on, two_pairs }
+import ./samples { march, morning_of, pair_on, two_pairs }
 
 fn pick(course: Course, pair: Name, experiment: Name, day: Int) -> Confirmation {
   choose(course, morning_of(1), Map(), Choice { pair, experiment, date: march(day) })
@@ -34,7 +35,7 @@ test "a choice isn't confirmed if the search gives up" {
 test "a pair can get ahead of the others in a term that's half empty" {
   course = long_course(100)
   held = repair(course, morning_of(1), Map()).timetable
-  choice = Choice { pair: "pair-99", experiment: "more-15", date: march(each(17, 24, 31)) }
+  choice = Choice { pair: "p99", experiment: "more-15", date: march(each(17, 24, 31)) }
   expect choose(course, morning_of(1), held, choice).timetable.size == 100
 }
 

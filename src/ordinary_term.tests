@@ -1,47 +1,37 @@
 // Terms of 45 pairs and 8 benches, in which pairs have been booking and a bench breaks for two
 // weeks. They're too large for the model, and have so little room that many searches are hard.
 import random
-import time { Date }
 import ./choices { Choice, choose }
-import ./course { Course, Outage, Weekday }
+import ./course { Course, Outage }
 import ./draws { one_of }
+import ./large_samples { bench_name, day_of, pair_name, weekday_of, working_dates, working_days }
 import ./repair { repair }
 import ./rescue { carry_out }
 import ./rescue_model { steps_of }
 import ./rescue_plan { Plan, plan }
-import ./samples { march, morning_of, pair_on }
-import ./term { Experiment, Name, Term }
+import ./samples { morning_of, pair_on }
+import ./term { Experiment, Term }
 import ./timetable { Timetable }
 
 const now = morning_of(1)
 const quick = 1_000_000  // the effort for the repairs that only set the scene
 
-fn day_of(week: Int, weekday: Int) -> Date {
-  march(1).plus_days(7 * week + weekday) else panic("that's within a year")
-}
-
-fn weekdays_of(first_week: Int, week_count: Size) -> List<Date> {
-  List.filled_by(5 * week_count, at => day_of(first_week + at / 5, at % 5))
-}
-
-fn bench(number: Int) -> Name { Name("bench-{number}") }
-
 // Nine pairs come on each weekday, and in some terms a few have a second weekday.
 fn draw_course(edit rng: random.Rng, weeks: Size) -> Course {
   var course = Course {
-    term: Term { afternoons: Set.of(weekdays_of(0, weeks)), experiments: Map() },
+    term: Term { afternoons: Set.of(working_dates(1, weeks)), experiments: Map() },
   }
 
   for number in 0..8 {
-    earlier = List.filled_by(number, bench).filter(_ => rng.chance(0.15))
-    course.term.experiments[bench(number)] = Experiment { after: Set.of(earlier) }
+    earlier = List.filled_by(number, bench_name).filter(_ => rng.chance(0.15))
+    course.term.experiments[bench_name(number)] = Experiment { after: Set.of(earlier) }
   }
 
   chance_of_two = one_of(edit rng, [0.0, 0.3])
   for number in 0..45 {
-    var pair = pair_on([Weekday.all[number % 5]])
-    if rng.chance(chance_of_two) { pair.enrolment.weekdays.add(Weekday.all[rng.below(5)]) }
-    course.pairs[Name("pair-{number.zero_pad(2)}")] = pair
+    var pair = pair_on([weekday_of(number)])
+    if rng.chance(chance_of_two) { pair.enrolment.weekdays.add(one_of(edit rng, working_days)) }
+    course.pairs[pair_name(number)] = pair
   }
 
   course
@@ -68,21 +58,22 @@ fn play(edit rng: random.Rng) -> Text? {
 
   for _ in 0..one_of(edit rng, [50, 200, 400]) {
     who = rng.below(45)
-    date = day_of(rng.below(weeks), who % 5)
-    choice = Choice { pair: course.pairs.key_at(who), experiment: bench(rng.below(8)), date }
+    date = day_of(1 + rng.below(weeks), weekday_of(who))
+    choice = Choice { pair: pair_name(who), experiment: bench_name(rng.below(8)), date }
     confirmation = choose(course, now, held, choice, effort: 50_000) catch _ { continue }
     course = confirmation.course
     held = confirmation.timetable
   }
 
-  week = rng.below(weeks - 1)
-  course.outages[bench(rng.below(8))] = [
-    Outage { from: day_of(week, 0), through: day_of(week + 1, 4) },
+  week = 1 + rng.below(weeks - 1)
+  course.outages[bench_name(rng.below(8))] = [
+    Outage { from: day_of(week, :monday), through: day_of(week + 1, :friday) },
   ]
   shown = repair(course, now, held)
   if shown.stranded.is_empty() { return none }
 
-  proposed = plan(course, now, shown, weekdays_of(weeks, 3)) catch _ { return "refused" }
+  offered = working_dates(weeks + 1, weeks + 3)
+  proposed = plan(course, now, shown, offered) catch _ { return "refused" }
   follow(edit rng, course, shown.timetable, proposed)
   if not proposed.minimal { return "not minimal" }
   if proposed.cancel.is_empty() { "dates" } else { "cancellations" }

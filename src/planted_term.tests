@@ -2,30 +2,22 @@
 // work. The service is never told of it, and nothing that happens gets in its way. So every choice
 // is safe, and nobody has to be stranded.
 import random
-import time { Date }
 import ./choices { Choice, choose }
 import ./course { Course, Outage, Weekday }
+import ./draws
+import ./large_samples { bench_name, days_after_start, pair_name }
 import ./repair { repair }
 import ./samples { march, morning_of, pair_on }
-import ./term { Experiment, Name, Term, max_afternoons, max_experiments }
+import ./term { Experiment, Term, max_afternoons, max_experiments }
 import ./timetable { Timetable }
-import ./draws
 
 const lost_days = 21  // The planted timetable starts after these.
-
-fn afternoon(number: Int) -> Date {
-  march(1).plus_days(number) else panic("that's within a year")
-}
-
-fn bench(number: Int) -> Name { Name("bench-{number}") }
-
-fn pair(number: Int) -> Name { Name("pair-{number}") }
 
 // The experiments come in stages, and each has some or all of the stage before as prerequisites.
 fn draw_course(edit rng: random.Rng) -> Course {
   (pair_count, bench_count) = (rng.between(30, 100), rng.between(16, max_experiments))
   day_count = min(lost_days + bench_count + 2 * pair_count, max_afternoons)
-  afternoons = Set.of(List.filled_by(day_count, afternoon))
+  afternoons = Set.of(List.filled_by(day_count, days_after_start))
   var course = Course { term: Term { afternoons, experiments: Map() } }
 
   (stage_size, chance) = (rng.between(1, 16), draws.one_of(edit rng, [0.3, 0.7, 1.0]))
@@ -33,13 +25,13 @@ fn draw_course(edit rng: random.Rng) -> Course {
     var experiment = Experiment {}
     for earlier in 0..number {
       is_in_stage_before = earlier / stage_size + 1 == number / stage_size
-      if is_in_stage_before and rng.chance(chance) { experiment.after.add(bench(earlier)) }
+      if is_in_stage_before and rng.chance(chance) { experiment.after.add(bench_name(earlier)) }
     }
 
-    course.term.experiments[bench(number)] = experiment
+    course.term.experiments[bench_name(number)] = experiment
   }
 
-  for number in 0..pair_count { course.pairs[pair(number)] = pair_on(Weekday.all) }
+  for number in 0..pair_count { course.pairs[pair_name(number)] = pair_on(Weekday.all) }
   course
 }
 
@@ -59,12 +51,12 @@ fn play(edit rng: random.Rng) {
     (who, what) = (rng.below(course.pairs.size), rng.below(course.term.experiments.size))
     match rng.below(4) {
       0 => today = rng.between(today, lost_days + 1)
-      1 => course.outages[bench(what)] = [
-        Outage { from: march(1), through: afternoon(rng.below(lost_days)) },
+      1 => course.outages[bench_name(what)] = [
+        Outage { from: march(1), through: days_after_start(rng.below(lost_days)) },
       ]
       else => {
-        date = afternoon(starts[who] + what)
-        choice = Choice { pair: pair(who), experiment: bench(what), date }
+        date = days_after_start(starts[who] + what)
+        choice = Choice { pair: pair_name(who), experiment: bench_name(what), date }
         confirmation = choose(course, morning_of(today), held, choice)
         course = confirmation.course
         held = confirmation.timetable

@@ -1,6 +1,6 @@
 import ./course { Outage }
-import ./samples { long_course, march, morning_of, pair_on, two_pairs }
-import ./weekly_term
+import ./large_samples { long_course, pair_name, weekly_term }
+import ./samples { march, morning_of, pair_on, two_pairs }
 
 fn Repair.reasons(self) -> Text {
   @stranded.map((name, stranding) => "{name}: {stranding.reason.name}").join(", ")
@@ -93,21 +93,21 @@ test "a search that gives up says so" {
 
 // Every pair needs every afternoon, and only five benches can come first.
 test "the pair that's one too many is known to be crowded out" {
-  var course = Course { term: weekly_term.term_of(1, 8, 8, [(5, [0]), (6, [1]), (7, [2])]) }
-  for number in 0..6 { course.pairs[weekly_term.pair(number)] = pair_on([:monday]) }
+  var course = Course { term: weekly_term(1, 8, 8, [(5, [0]), (6, [1]), (7, [2])]) }
+  for number in 0..6 { course.pairs[pair_name(number)] = pair_on([:monday]) }
   expect repair(course, morning_of(1), Map()).reasons() == "p05: crowded_out"
 }
 
 test "the reason is right on the largest course too" {
   var course = long_course(1)
-  course.pairs["pair-0"].bookings["more-0"] = march(1)
-  expect repair(course, morning_of(1), Map()).reasons() == "pair-0: own_bookings"
+  course.pairs["p00"].bookings["more-0"] = march(1)
+  expect repair(course, morning_of(1), Map()).reasons() == "p00: own_bookings"
 }
 
 test "a reason isn't guessed if the search for it gives up" {
   var course = long_course(1)
-  if each(true, false) { course.pairs["pair-0"].bookings["more-0"] = march(1) }
-  stranding = explain(Planner(course, morning_of(1)), "pair-0", is_undecided: false, effort: 1000)
+  if each(true, false) { course.pairs["p00"].bookings["more-0"] = march(1) }
+  stranding = explain(Planner(course, morning_of(1)), "p00", is_undecided: false, effort: 1000)
   expect stranding.reason == :undecided
 }
 

@@ -4,6 +4,7 @@ import json
 import time { Date }
 import server/scenarios { Reply, TestClient, anonymous, as_user }
 import /src/course { Outage }
+import /src/large_samples { day_of }
 import /src/main
 import /src/samples { march }
 
@@ -22,9 +23,7 @@ pub const any_order = `{"a": {}, "b": {}}`
 pub const a_then_b = `{"a": {}, "b": {"after": ["a"]}}`
 pub const a_b_c = `{"a": {}, "b": {"after": ["a"]}, "c": {"after": ["b"]}}`
 
-pub fn mondays(count: Size) -> List<Date> {
-  List.filled_by(count, week => march(1).plus_days(7 * week) else panic("that's within a year"))
-}
+pub fn mondays(count: Size) -> List<Date> { List.filled_by(count, at => day_of(1 + at, :monday)) }
 
 // The body of `PUT /term`.
 pub fn term_of(afternoons: [Date], experiments: Str) -> Text {

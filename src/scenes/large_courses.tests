@@ -3,14 +3,12 @@ import json
 import time { Date }
 import server/scenarios { Reply, TestClient, kill, start, wait }
 import /src/course { Outage, Sessions, Weekday }
-import /src/samples { long_course }
-import /src/weekly_term { day_of, large_term }
+import /src/large_samples { day_of, large_term, long_course, pair_name, weekday_of, weekly_term }
 import ./helpers { book_the_rest, enrol, log_in, with_course, with_server }
 
 fn enrol_the_hundred(instructor: TestClient) {
-  for number in 0..weekly_term.pair_count {
-    weekday = weekly_term.weekday_of(number).name
-    expect enrol(instructor, weekly_term.pair(number), [weekday]).status() == 201
+  for number in 0..100 {
+    expect enrol(instructor, pair_name(number), [weekday_of(number).name]).status() == 201
   }
 }
 
@@ -37,7 +35,7 @@ test "the largest course still offers every safe date after two quiet weeks" wit
 
     // Any afternoon that's left will do, once there have been enough for the 16 basic experiments.
     wait(24h * 14)
-    options = log_in("pair-0").get("/pairs/pair-0/options/more-0")
+    options = log_in("p00").get("/pairs/p00/options/more-0")
     expect options.int_at("already_stranded") == 0
     expect options.int_at("safe_dates.size") == 256 - 14 - 16
   })
@@ -48,7 +46,7 @@ test "a new term's reply names nobody who has a fallback" with scenarios {
   with_server(() => {
     instructor = log_in("fresnel")
     enrol_the_hundred(instructor)
-    term = weekly_term.term_of(1, 22, 8, [(4, [0]), (6, [0, 2])])
+    term = weekly_term(1, 22, 8, [(4, [0]), (6, [0, 2])])
     check_nobody_is_stranded(instructor, instructor.put("/term", json.encode(term)))
   })
 }
@@ -57,7 +55,7 @@ test "a broken bench's reply names nobody who has a fallback" with scenarios {
   set_time_limit(5m)
   with_large_course(instructor => {
     for week in 1..=4 {
-      outages = [Outage { from: day_of(1, 0), through: day_of(week, 4) }]
+      outages = [Outage { from: day_of(1, :monday), through: day_of(week, :friday) }]
       reply = instructor.put("/benches/e0", json.object().put("outages", outages).finish())
       check_nobody_is_stranded(instructor, reply)
     }
@@ -92,11 +90,11 @@ test "a term with four weeks to spare strands nobody, and a fallback can be book
 
 test "a pair with Tuesdays to itself isn't stranded by overfull Mondays" with scenarios {
   set_time_limit(5m)
-  var term = weekly_term.term_of(1, 32, 32, List.filled_by(16, at => (at + 1, [0])))
+  var term = weekly_term(1, 32, 32, List.filled_by(16, at => (at + 1, [0])))
   term.afternoons.retain(date => date.weekday() <= Weekday.tuesday.number)
   with_course(json.encode(term), [], instructor => {
     for number in 0..99 {
-      expect enrol(instructor, weekly_term.pair(number), ["monday"]).status() == 201
+      expect enrol(instructor, pair_name(number), ["monday"]).status() == 201
     }
 
     tue = `

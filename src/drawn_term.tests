@@ -25,11 +25,27 @@ type Play {
   seen: List<Text> = [],
 }
 
-// Returns a word for each thing that happened, so that a test can see what was tried.
-pub fn play(seed: u64) -> List<Text> {
+// Starts with a drawn term, and no pairs.
+fn Play.new(seed: u64) -> Play {
   var run = Play { rng: random.new(seed), instructor: log_in("fresnel") }
   run.set_term(draws.term(edit run.rng))
-  for name in pair_names { run.enrol(name, draws.enrolment(edit run.rng)) }
+  run
+}
+
+fn some_pairs(edit rng: random.Rng) -> List<Name> { copy pair_names.first_items(rng.between(1, 3)) }
+
+fn Play.enrol_drawn(edit self, names: [Name]) {
+  for name in names { @enrol(name, draws.enrolment(edit @rng)) }
+}
+
+fn Play.enrol_daily(edit self, names: [Name]) {
+  for name in names { @enrol(name, Enrolment { weekdays: Set.of(Weekday.all) }) }
+}
+
+// Returns a word for each thing that happened, so that a test can see what was tried.
+pub fn play(seed: u64) -> List<Text> {
+  var run = Play(seed)
+  run.enrol_drawn(pair_names)
   for _ in 0..30 { run.take_a_step() }
   run.seen
 }
@@ -37,9 +53,8 @@ pub fn play(seed: u64) -> List<Text> {
 // Here the pairs all want the same afternoons, and a day goes by between changes. So a change often
 // decides who is crowded out, just after the plans have been remade.
 pub fn play_against_the_clock(seed: u64) {
-  var run = Play { rng: random.new(seed), instructor: log_in("fresnel") }
-  run.set_term(draws.term(edit run.rng))
-  for name in pair_names { run.enrol(name, Enrolment { weekdays: Set.of(Weekday.all) }) }
+  var run = Play(seed)
+  run.enrol_daily(pair_names)
   for _ in 0..7 {
     run.pass_time(24h)
     if run.rng.choice(run.course.term.experiments.keys()) is some(bench) and run.rng.chance(0.5) {
@@ -52,12 +67,8 @@ pub fn play_against_the_clock(seed: u64) {
 
 // Here bookings are suspended on purpose, since that's how one gets in the way of a fallback.
 pub fn play_with_suspensions(seed: u64) -> List<Text> {
-  var run = Play { rng: random.new(seed), instructor: log_in("fresnel") }
-  run.set_term(draws.term(edit run.rng))
-  for name in pair_names.first_items(run.rng.between(1, 3)) {
-    run.enrol(name, Enrolment { weekdays: Set.of(Weekday.all) })
-  }
-
+  var run = Play(seed)
+  run.enrol_daily(some_pairs(edit run.rng))
   for _ in 0..3 {
     pair = run.rng.choice(run.course.pairs.keys()) else break
     experiments = run.course.term.experiments.keys()
@@ -80,12 +91,8 @@ pub fn play_with_suspensions(seed: u64) -> List<Text> {
 
 // Here pairs have few afternoons, and the instructor asks for a plan whenever some are stranded.
 pub fn play_with_rescues(seed: u64) -> List<Text> {
-  var run = Play { rng: random.new(seed), instructor: log_in("fresnel") }
-  run.set_term(draws.term(edit run.rng))
-  for name in pair_names.first_items(run.rng.between(1, 3)) {
-    run.enrol(name, draws.enrolment(edit run.rng))
-  }
-
+  var run = Play(seed)
+  run.enrol_drawn(some_pairs(edit run.rng))
   for _ in 0..3 {
     pair = run.rng.choice(run.course.pairs.keys()) else break
     experiments = run.course.term.experiments.keys()
@@ -103,12 +110,8 @@ pub fn play_with_rescues(seed: u64) -> List<Text> {
 
 // Here pairs book some sessions, lose some of those, and then ask for the rest of their fallback.
 pub fn play_with_fallbacks(seed: u64) -> List<Text> {
-  var run = Play { rng: random.new(seed), instructor: log_in("fresnel") }
-  run.set_term(draws.term(edit run.rng))
-  for name in pair_names.first_items(run.rng.between(1, 3)) {
-    run.enrol(name, draws.enrolment(edit run.rng))
-  }
-
+  var run = Play(seed)
+  run.enrol_drawn(some_pairs(edit run.rng))
   for _ in 0..4 {
     pair = run.rng.choice(run.course.pairs.keys()) else break
     for experiment in run.course.term.experiments.keys() {
@@ -127,10 +130,9 @@ pub fn play_with_fallbacks(seed: u64) -> List<Text> {
 // Here pairs miss sessions and book their prerequisites again. The clock is then set back, which
 // leaves those bookings out of order.
 pub fn play_with_the_clock_set_back(seed: u64) -> List<Text> {
-  var run = Play { rng: random.new(seed), instructor: log_in("fresnel") }
-  run.set_term(draws.term(edit run.rng))
+  var run = Play(seed)
   for name in pair_names.first_items(2) {
-    run.enrol(name, Enrolment { weekdays: Set.of(Weekday.all) })
+    run.enrol_daily([name])
     if run.rng.chance(0.8) { run.book_the_rest(name) }
   }
 
@@ -227,7 +229,7 @@ fn Play.pass_time(edit self, duration: Duration) {
 
 fn Play.take_a_step(edit self) {
   (pair, experiment) = (one_of(edit @rng, pair_names), one_of(edit @rng, benches))
-  if not @course.pairs.has(pair) { return @enrol(pair, draws.enrolment(edit @rng)) }
+  if not @course.pairs.has(pair) { return @enrol_drawn([pair]) }
   if not @course.term.experiments.has(experiment) { return @set_term(draws.term(edit @rng)) }
 
   match @rng.below(24) {

@@ -2,9 +2,11 @@
 import json
 import server/access_test { Customer }
 import server/request_search
-import server/scenarios { wait }
+import server/scenarios { anonymous, wait }
 import ./samples { march }
-import ./scenes/helpers { book, extra_for, log_in, short_term, with_course, with_server }
+import ./scenes/helpers {
+  book, everything, extra_for, log_in, short_term, with_course, with_server,
+}
 
 // This uses every field, so that the tests below try them all.
 const full_term = `
@@ -16,7 +18,7 @@ const full_term = `
   }
   `
 
-// The next two tests find the routes by themselves, and copy these requests.
+// The last two tests find the routes by themselves, and copy these requests.
 fn set_up_pair(name: Str) -> Customer {
   instructor = log_in("fresnel")
   _ = instructor.put("/term", full_term)
@@ -50,6 +52,17 @@ fn set_up_pair(name: Str) -> Customer {
       "POST /rescue/plan",
     ],
   }
+}
+
+test "a new course is empty" with scenarios {
+  with_server(() => {
+    expect anonymous().get("/healthz").status() == 200 and anonymous().get("/term").status() == 401
+    expect everything(log_in("fresnel")) == [
+      `{"time_zone":"UTC","starts_at":"14:00:00","afternoons":[],"experiments":{}}`,
+      `{}`,
+      `{"stranded":{},"pairs":{}}`,
+    ]
+  })
 }
 
 test "two pairs book, attend and finish the course" with scenarios {

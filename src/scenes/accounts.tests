@@ -1,23 +1,14 @@
 // Logging in, passwords, and changing the instructor.
-import json
-import server/scenarios { Reply, TestClient, anonymous, kill, start }
+import server/scenarios { TestClient, anonymous, kill }
 import ./helpers {
-  any_order, book, booking_on, everything, log_in, mondays, short_term, term_of, with_course,
+  a_then_b, any_order, book, booking_on, everything, log_in, mondays, restart_as, short_term,
+  term_of, try_login, with_course,
 }
 
 // Who a start names. Ann is a pair, and a password of one letter is too short to be accepted.
 type Named = fresnel | young | airy | ann | nobody
 data Start { name: Named, has_short_password: Bool, after_crash: Bool }
 type Starts = List<Start> where it.size <= 6
-
-// An empty name is as if it weren't set.
-fn restart_as(name: Str, password: Str) {
-  start(["INSTRUCTOR_NAME={name}", "INSTRUCTOR_PASSWORD={password}"])
-}
-
-fn try_login(name: Str, password: Str) -> Reply {
-  anonymous().post("/login", json.object().put("name", name).put("password", password).finish())
-}
 
 fn check_is_shut_out(name: Str, client: TestClient) {
   expect client.get("/timetable").status() == 401
@@ -32,6 +23,19 @@ test "a pair changes its password, and the instructor resets a forgotten one" wi
     expect anonymous().post("/login", "name=ann&password=ann+password", :form).status() == 401
     expect instructor.put("/pairs/ann/password", `{"password": "ann password"}`).status() == 204
     expect log_in("ann").get("/pairs/ann").status() == 200
+  })
+}
+
+test "logging out ends one token, and a reset of the password ends the rest" with scenarios {
+  with_course(term_of(mondays(3), a_then_b), ["ann"], instructor => {
+    (first, second) = (log_in("ann"), log_in("ann"))
+    expect first.post("/logout", "").status() == 204
+    expect first.get("/pairs/ann").status() == 401 and second.get("/pairs/ann").status() == 200
+
+    expect instructor.put("/pairs/ann/password", `{"password": "fringes of light"}`).status() == 204
+    expect second.get("/pairs/ann").status() == 401
+    expect try_login("ann", "ann password").status() == 401
+    expect try_login("ann", "fringes of light").status() == 200
   })
 }
 

@@ -1,7 +1,7 @@
 // Making, moving and cancelling one booking.
 import tasks
 import server/scenarios { Reply, TestClient, wait }
-import ./helpers { book, log_in, short_term, with_course }
+import ./helpers { book, book_the_rest, log_in, short_term, with_course }
 
 // Each of these is safe by itself, but after either one, the other would strand a pair.
 fn race(ann: TestClient, bo: TestClient) -> List<Reply> {
@@ -26,6 +26,15 @@ test "a choice that would strand another pair is refused, with a safe alternativ
     expect book(ann, "ann", "michelson", 8).status() == 200
     expect ann.get("/pairs/ann").text_at("bookings.michelson.status") == "confirmed"
     expect bo.get("/pairs/bo/options/michelson").json_at("safe_dates") == `["2027-03-15"]`
+  })
+}
+
+test "a session can be booked years ahead" with scenarios {
+  with_course(short_term.replace("2027", "2032"), ["ann"], _ => {
+    ann = log_in("ann")
+    expect ann.put("/pairs/ann/bookings/lenses", `{"date": "2032-03-08"}`).status() == 200
+    expect ann.get("/pairs/ann").text_at("bookings.lenses.status") == "confirmed"
+    expect book_the_rest(ann, "ann").json_at("booked") == `{"michelson":"2032-03-15"}`
   })
 }
 

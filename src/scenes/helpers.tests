@@ -2,7 +2,7 @@
 // begins on the morning of Monday 2027-03-01, and a bare day number is always a day of that March.
 import json
 import time { Date }
-import server/scenarios { Reply, TestClient, anonymous, as_user }
+import server/scenarios { Reply, TestClient, anonymous, as_user, start }
 import /src/course { Outage }
 import /src/large_samples { day_of }
 import /src/main
@@ -25,6 +25,10 @@ pub const a_b_c = `{"a": {}, "b": {"after": ["a"]}, "c": {"after": ["b"]}}`
 
 pub fn mondays(count: Size) -> List<Date> { List.filled_by(count, at => day_of(1 + at, :monday)) }
 
+pub fn dates_from_april(count: Size) -> List<Date> {
+  List.filled_by(count, at => march(31).plus_days(1 + at) else panic("that's within a year"))
+}
+
 // The body of `PUT /term`.
 pub fn term_of(afternoons: [Date], experiments: Str) -> Text {
   `{"afternoons": ` + json.encode(afternoons) + `, "experiments": ` + experiments + "}"
@@ -46,11 +50,20 @@ pub fn with_course(term: Str, pairs: [Str], scene: fn(TestClient)) {
   })
 }
 
+// Starts the server again with these settings for the instructor. An empty name is as if unset.
+pub fn restart_as(name: Str, password: Str) {
+  start(["INSTRUCTOR_NAME={name}", "INSTRUCTOR_PASSWORD={password}"])
+}
+
 // Requests
 
 pub fn log_in(name: Str) -> TestClient {
   as_user(name)
     .with_login(anonymous().post("/login", "name={name}&password={name}+password", :form))
+}
+
+pub fn try_login(name: Str, password: Str) -> Reply {
+  anonymous().post("/login", json.object().put("name", name).put("password", password).finish())
 }
 
 pub fn enrol(instructor: TestClient, name: Str, weekdays: [Str]) -> Reply {

@@ -3,8 +3,12 @@ import json
 import time { Date }
 import server/scenarios { Reply, TestClient, kill, start, wait }
 import /src/course { Outage, Sessions, Weekday }
-import /src/large_samples { day_of, large_term, long_course, pair_name, weekday_of, weekly_term }
-import ./helpers { book_the_rest, enrol, log_in, with_course, with_server }
+import /src/large_samples {
+  day_of, large_term, long_course, pair_name, weekday_of, weekly_term, working_dates,
+}
+import ./helpers {
+  book_the_rest, enrol, just_a, log_in, restart_as, term_of, try_login, with_course, with_server,
+}
 
 fn enrol_the_hundred(instructor: TestClient) {
   for number in 0..100 {
@@ -109,5 +113,29 @@ test "a pair with Tuesdays to itself isn't stranded by overfull Mondays" with sc
     expect timetable.json_at("stranded") == stranded
     expect json.decode<Date>(timetable.json_at("pairs.tue.fallback.e0")).weekday()
       == Weekday.tuesday.number
+  })
+}
+
+test "a course takes a hundred pairs, and keeps them as instructors come and go" with scenarios {
+  set_time_limit(5m)
+  with_course(term_of(working_dates(1, 20), just_a), [], fresnel => {
+    enrol_the_hundred(fresnel)
+    refused = enrol(fresnel, "ann", ["monday"])
+    expect refused.status() == 409 and refused.text_at("error") == "too_many_pairs"
+    expect try_login("ann", "ann password").status() == 401
+
+    expect fresnel.delete("/pairs/p00").status() == 200
+    enrolled = enrol(fresnel, "ann", ["monday"])
+    expect enrolled.status() == 201
+    check_nobody_is_stranded(fresnel, enrolled)
+    ann = log_in("ann")
+
+    restart_as("young", "young password")
+    young = log_in("young")
+    restart_as("airy", "airy password")
+    for earlier in [fresnel, young] { expect earlier.get("/timetable").status() == 401 }
+    pairs = log_in("airy").get("/timetable").json_at("pairs")
+    expect json.decode<Map<Text, json.RawJson>>(pairs).size == 100
+    expect ann.get("/pairs/ann").status() == 200
   })
 }

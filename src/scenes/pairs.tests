@@ -1,6 +1,10 @@
 // Enrolling and withdrawing pairs, their records, and sign-offs.
-import server/scenarios { wait }
-import ./helpers { book, enrol, log_in, short_term, with_course }
+import json
+import server/scenarios { start, wait }
+import /src/course { Sessions }
+import ./helpers {
+  a_then_b, any_order, book, enrol, log_in, mondays, short_term, term_of, with_course,
+}
 
 test "a pair sees its own fallback, and nobody else's" with scenarios {
   with_course(short_term, ["ann", "bo"], instructor => {
@@ -58,5 +62,35 @@ test "an experiment is never signed off without its prerequisite" with scenarios
     expect instructor.delete(lenses).text_at("error") == "prerequisite_not_done"
     expect instructor.delete(michelson).status() == 200
     expect instructor.get("/pairs/ann").json_at("done") == `["lenses"]`
+  })
+}
+
+test "taking back a sign-off doesn't restore the booking that it used up" with scenarios {
+  with_course(term_of(mondays(3), a_then_b), ["ann"], instructor => {
+    ann = log_in("ann")
+    expect book(ann, "ann", "a", 1).status() == 200
+    expect instructor.put("/pairs/ann/done/a", "").status() == 200
+    expect ann.get("/pairs/ann").json_at("bookings") == `{}`
+
+    expect instructor.delete("/pairs/ann/done/a").status() == 200
+    record = ann.get("/pairs/ann")
+    expect record.json_at("done") == `[]` and record.json_at("bookings") == `{}`
+    expect json.decode<Sessions>(record.json_at("fallback")).has("a")
+    expect instructor.delete("/pairs/ann/done/a").status() == 404
+  })
+}
+
+test "a sign-off lasts while its experiment is out of the term" with scenarios {
+  with_course(term_of(mondays(3), any_order), ["ann"], instructor => {
+    ann = log_in("ann")
+    expect instructor.put("/pairs/ann/done/a", "").status() == 200
+    expect instructor.put("/term", term_of(mondays(3), `{"b": {}}`)).status() == 200
+    expect ann.get("/pairs/ann").json_at("done") == `["a"]`
+
+    start([])
+    expect instructor.put("/term", term_of(mondays(3), any_order)).status() == 200
+    expect json.decode<Sessions>(ann.get("/pairs/ann").json_at("fallback")).keys() == ["b"]
+    refused = book(ann, "ann", "a", 1)
+    expect refused.status() == 409 and refused.text_at("error") == "booking_not_needed"
   })
 }

@@ -6,8 +6,8 @@ import server/scenarios { Reply, TestClient, kill, start }
 import /src/rescue_plan { Plan }
 import /src/samples { march }
 import ./helpers {
-  a_then_b, book, break_bench, everything, extra_for, just_a, log_in, mondays, opening, term_of,
-  with_course,
+  a_then_b, book, break_bench, dates_from_april, everything, extra_for, just_a, log_in, mondays,
+  opening, term_of, with_course,
 }
 
 const tuesday_for_ann = `{"open": ["2027-03-09"], "extra": {"ann": ["2027-03-09"]}}`
@@ -29,10 +29,6 @@ fn with_b_too_soon(weeks: Size, scene: fn(TestClient)) {
     break_bench(instructor, "a", 1, 1)
     scene(instructor)
   })
-}
-
-fn dates_from_april(count: Size) -> List<Date> {
-  List.filled_by(count, at => march(31).plus_days(1 + at) else panic("that's within a year"))
 }
 
 fn ask_for_plan(client: TestClient, dates: [Date]) -> Reply {
@@ -115,6 +111,22 @@ test "a rescue that's refused saves nothing" with scenarios {
     expect everything(instructor) == before
     expect instructor.post("/rescue", opening(dates_from_april(254))).status() == 200
     expect instructor.post("/rescue", extra_for("bo", dates_from_april(256))).status() == 200
+  })
+}
+
+test "a rescue's faults come in order: unknown pair, started date, too many dates" with scenarios {
+  with_course(term_of(mondays(3), a_then_b), ["ann"], instructor => {
+    too_many = dates_from_april(257)
+    with_past = [Date.of(2020, 3, 2) else panic("that's a date")] + too_many
+    extra = json.object().put("cy", List<Date>())
+    with_cy = json.object().put("open", with_past).object("extra", extra)
+    expect instructor.post("/rescue", with_cy.finish()).status() == 404
+
+    late = instructor.post("/rescue", opening(with_past))
+    expect late.status() == 409 and late.text_at("error") == "too_late"
+    long = instructor.post("/rescue", opening(too_many))
+    expect long.status() == 400 and long.text_at("error") == "too_many_dates"
+    expect instructor.get("/term").int_at("afternoons.size") == 3
   })
 }
 

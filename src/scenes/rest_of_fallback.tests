@@ -166,6 +166,20 @@ test "a fallback isn't booked while another pair is stranded" with scenarios {
   })
 }
 
+test "a pair's own booking is reported before another pair's stranding" with scenarios {
+  with_course(term_of(mondays(2), any_order), ["ann"], instructor => {
+    ann = log_in("ann")
+    expect book(ann, "ann", "a", 1).status() == 200
+    break_bench(instructor, "a", 1, 1)
+    expect enrol(instructor, "bo", ["tuesday"]).text_at("stranded.bo.reason") == "no_afternoon_left"
+    check_ann_is_refused(instructor, ann, "pair_busy")
+
+    expect ann.delete("/pairs/ann/bookings/a").status() == 204
+    check_ann_is_refused(instructor, ann, "would_strand")
+    expect ann.get("/pairs/ann").json_at("bookings") == `{}`
+  })
+}
+
 test "the fallback that's booked is the one shown after an afternoon has gone by" with scenarios {
   with_course(short_term, ["ann", "bo"], instructor => {
     expect instructor.delete("/pairs/bo").status() == 200

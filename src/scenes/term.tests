@@ -1,8 +1,25 @@
 // Setting the term, and its benches' outages.
+import json
 import server/scenarios { anonymous, kill, start }
+import /src/course { Outage }
+import /src/large_samples { bench_name }
 import ./helpers {
-  any_order, book, break_bench, log_in, mondays, offer, short_term, term_of, with_course,
-  with_server,
+  a_then_b, any_order, book, break_bench, dates_from_april, everything, log_in, mondays, offer,
+  short_term, term_of, with_course, with_server,
+}
+
+fn experiments_of(count: Size) -> Text {
+  var experiments = json.object()
+  for number in 0..count {
+    experiments = experiments.object(bench_name(number), json.object())
+  }
+
+  experiments.finish()
+}
+
+fn outages_of(count: Size) -> Text {
+  outages = dates_from_april(count).map(date => Outage { from: date, through: date })
+  json.object().put("outages", outages).finish()
 }
 
 test "the term outlasts a crash" with scenarios {
@@ -31,6 +48,20 @@ test "a term that makes no sense is refused" with scenarios {
       reply = instructor.put("/term", `{"afternoons": [], ` + fields + "}")
       expect reply.status() == 400 and reply.text_at("error") == code
     }
+  })
+}
+
+test "a term has up to 256 afternoons and 32 experiments, and a bench 32 outages" with scenarios {
+  with_course(term_of(mondays(3), a_then_b), ["ann"], instructor => {
+    before = everything(instructor)
+    expect instructor.put("/term", term_of(dates_from_april(257), a_then_b)).status() == 400
+    expect instructor.put("/term", term_of(mondays(3), experiments_of(33))).status() == 400
+    expect instructor.put("/benches/a", outages_of(33)).status() == 400
+    expect everything(instructor) == before
+
+    expect instructor.put("/benches/a", outages_of(32)).status() == 200
+    longest = term_of(dates_from_april(256), experiments_of(32))
+    expect instructor.put("/term", longest).status() == 200
   })
 }
 

@@ -1,7 +1,8 @@
 // Decides whether a pair may have the sessions that it picks, and which others it could have.
 import time { Date }
+import ./budget { max_effort }
 import ./course { Contradiction, Course, Obstacle, Pair, Sessions }
-import ./planner { Planner, max_effort }
+import ./planner { Planner }
 import ./promises
 import ./term { Name, Now }
 import ./timetable { Timetable, passes_check }
@@ -130,7 +131,7 @@ spec fn only_fills_in(name: Name, fallback: Sessions, before: Course, after: Cou
 // A timetable in which every pair finishes. If the held one is that already, it takes no effort.
 fn full_timetable(course: Course, now: Now, held: Timetable, effort: Int) -> Timetable {
   var effort_left = effort
-  timetable = match Planner(course, now).propose(course.pairs.keys(), held, edit effort_left) {
+  timetable = match Planner(course, now).try_search(course.pairs.keys(), held, edit effort_left) {
     :found(proposed) => proposed
     :impossible => fail Refusal.would_strand
     :undecided => fail Refusal.undecided

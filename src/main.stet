@@ -20,7 +20,7 @@ import ./timetable_routes
 fn add_routes(edit router: http.Router<Text>) {
   accounts.add_routes(edit router)
 
-  // These search for timetables, which planner.max_effort limits. The CPU limit is only a backstop,
+  // These search for timetables, which budget.max_effort limits. The CPU limit is only a backstop,
   // and leaves room for a slow machine.
   router.with(http.Options { cpu: 20s }, group => {
     group.with_errors(changes.name_the_pair, settling => {

@@ -1,15 +1,12 @@
 // Turns a course into numbered tasks for the search, and the search's answer into a timetable.
 import time { Date }
 import ./auction
+import ./budget { lend }
 import ./course { Course, Pair }
 import ./days { Day, Days }
 import ./search { Task }
 import ./term { Name, Now }
 import ./timetable { Timetable }
-
-// The search effort for one change, which is about a third of a second's worth. Other changes have
-// to wait for it.
-pub const max_effort = 15_000_000
 
 // A timetable from here hasn't been checked yet.
 pub type Proposal = found(Timetable) | impossible | undecided
@@ -116,9 +113,9 @@ pub fn Planner.cohorts(self) -> List<List<Name>> {
 
 type Cohort { pairs: List<Name>, days: Days }
 
-// Looks for a timetable for these pairs that's close to the held one. It keeps clear of every
-// pair's bookings.
-pub fn Planner.propose(self, pairs: [Name], held: Timetable, edit effort: Int) -> Proposal {
+// Searches for a timetable for these pairs that's close to the held one. It keeps clear of every
+// pair's bookings, and more effort never loses a timetable that less would find.
+pub fn Planner.try_search(self, pairs: [Name], held: Timetable, edit effort: Int) -> Proposal {
   claim (result is :found(_)) == search.finds_within(@tasks_for(pairs, held), old effort)
 
   tasks = @tasks_for(pairs, held)
@@ -129,18 +126,16 @@ pub fn Planner.propose(self, pairs: [Name], held: Timetable, edit effort: Int) -
   }
 }
 
-// Like `propose`, but goes over to an auction once the search has had its part of the effort.
-pub fn Planner.decide(
+// Goes over to an auction if the search hasn't answered within `search_effort`, which is part of
+// `effort`. That settles more crowded terms, but an auction takes no notice of the held plans.
+pub fn Planner.try_search_then_auction(
   self,
   pairs: [Name],
   held: Timetable,
   search_effort: Int,
   edit effort: Int,
 ) -> Proposal {
-  var share = search_effort
-  effort -= share
-  proposal = @propose(pairs, held, edit share)
-  effort += share
+  proposal = lend(edit effort, search_effort, share => @try_search(pairs, held, edit share))
   if proposal is not :undecided { return proposal }
 
   tasks = search.narrowed(@tasks_for(pairs, held))
@@ -148,7 +143,7 @@ pub fn Planner.decide(
     :found(days) => :found(@timetable_of(pairs, tasks, days))
     :impossible => :impossible
     // There's only effort left if the pairs have too many experiments for an auction.
-    :undecided if effort > search_effort => @propose(pairs, held, edit effort)
+    :undecided if effort > search_effort => @try_search(pairs, held, edit effort)
     :undecided => :undecided
   }
 }

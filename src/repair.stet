@@ -1,9 +1,10 @@
 // Mends the fallback timetable after something that can't be refused, such as a broken bench or a
 // day that has gone by, and says who is left stranded.
 import json { Json }
+import ./budget { lend, max_effort }
 import ./course { Course, Pair, Sessions }
 import ./days { Days }
-import ./planner { Planner, max_effort }
+import ./planner { Planner }
 import ./promises
 import ./term { Name, Now }
 import ./timetable { Timetable, passes_check, plan_works }
@@ -44,14 +45,15 @@ fn fit(planner: Planner, course: Course, now: Now, held: Timetable, effort: Int)
   var fitted = Fit {}, crowded = List<List<Name>>(), effort_left = effort / 2
   cohorts = planner.cohorts()
   for at, cohort in cohorts {
-    var share = effort_left / (cohorts.size - at)
-    effort_left -= share
-    match planner.propose(cohort, held, edit share) {
+    even_share = effort_left / (cohorts.size - at)
+    match lend(
+      edit effort_left,
+      even_share,
+      share => planner.try_search(cohort, held, edit share),
+    ) {
       :found(plans) => for name, plan in plans { fitted.timetable[name] = plan }
       :impossible | :undecided => crowded.push(cohort)
     }
-
-    effort_left += share
   }
 
   for cohort in crowded {
@@ -106,7 +108,12 @@ fn fit_in_turn(
     var share = if is_in_crowd { least } else { max(effort_left / min(turns.size - at, 8), least) }
     allowed = share
     search_share = max(share / 4, least)
-    match planner.decide(timetable.keys() + pairs, latest_plans, search_share, edit share) {
+    match planner.try_search_then_auction(
+      timetable.keys() + pairs,
+      latest_plans,
+      search_share,
+      edit share,
+    ) {
       :found(larger) => {
         for name, plan in larger { latest_plans[name] = plan }
         timetable = larger
@@ -137,7 +144,7 @@ fn explain(
   if not unavailable.is_empty() { return Stranding { reason: :no_afternoon_left, unavailable } }
 
   var effort_left = effort
-  reason: Reason = match planner.propose([pair], Map(), edit effort_left) {
+  reason: Reason = match planner.try_search([pair], Map(), edit effort_left) {
     :found(_) => if is_undecided { :undecided } else { :crowded_out }
     :undecided => :undecided
     :impossible => match planner.try_rebooking(pair, edit effort_left) {

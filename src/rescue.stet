@@ -1,8 +1,9 @@
 // Adds make-up dates to the term and to pairs' enrolments, if that lets every pair finish.
 import time { Date }
+import ./budget { max_effort }
 import ./choices { Confirmation }
 import ./course { Course, Enrolment, Pair }
-import ./planner { Planner, Proposal, max_effort }
+import ./planner { Planner, Proposal }
 import ./promises
 import ./repair { Stranding, repair }
 import ./term { Dates, Name, Now, Term }
@@ -58,7 +59,7 @@ pub fn carry_out(
 // depend on that. So a plan can be tried against it before its bookings are cancelled.
 pub fn propose_afresh(course: Course, now: Now, effort: Int = max_effort) -> Proposal {
   var effort_left = 2 * effort
-  Planner(course, now).decide(course.pairs.keys(), Map(), effort, edit effort_left)
+  Planner(course, now).try_search_then_auction(course.pairs.keys(), Map(), effort, edit effort_left)
 }
 
 fn Additions.has_started(self, now: Now) -> Bool {

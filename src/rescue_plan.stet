@@ -1,8 +1,8 @@
 // Works out which of the offered dates, and which cancellations, would let every pair finish.
 import json { Json }
 import time { Date }
+import ./budget { max_effort }
 import ./course { Course, Pair }
-import ./planner { max_effort }
 import ./repair { Repair, repair }
 import ./rescue { Additions, Refusal }
 import ./steps { Cure, Step }

@@ -5,6 +5,7 @@
 // search always asks whether some of a set of steps would do. That answer can only get worse as the
 // set shrinks, so a step that's once found to be needed stays needed.
 import time { Date }
+import ./budget { lend }
 import ./course { Course }
 import ./planner { Planner, Proposal }
 import ./term { Name, Now }
@@ -118,7 +119,7 @@ fn StepSearch.choose_among(
   patience: Int,
   taken: Set<Step> = Set(),
 ) -> Answer {
-  timetable = match @propose(allowed, taken, patience) {
+  timetable = match @find_timetable(allowed, taken, patience) {
     :found(proposed) => proposed
     :impossible => return :impossible
     :undecided => return :undecided
@@ -148,7 +149,14 @@ fn StepSearch.choose_among(
   :found
 }
 
-fn StepSearch.propose(edit self, allowed: Set<Step>, taken: Set<Step>, patience: Int) -> Proposal {
+// Looks for a timetable with every allowed step taken. A suspended booking only has to keep its
+// date if the steps that revive it are `taken`.
+fn StepSearch.find_timetable(
+  edit self,
+  allowed: Set<Step>,
+  taken: Set<Step>,
+  patience: Int,
+) -> Proposal {
   if @effort <= 0 { return :undecided }
   var planner = Planner(take_all(@course, allowed), @now)
   for name, pair in @course.pairs {
@@ -158,11 +166,13 @@ fn StepSearch.propose(edit self, allowed: Set<Step>, taken: Set<Step>, patience:
     }
   }
 
-  var share = min(patience, @effort)
-  @effort -= share + @overhead() + 5 * allowed.size
-  proposal = planner.decide(@course.pairs.keys(), @timetable, share / 8, edit share)
-  @effort += share
-  proposal
+  allowance = min(patience, @effort)
+  @effort -= @overhead() + 5 * allowed.size
+
+  // A minimal plan leaves no room to spare, which suits the auction, so that gets the most.
+  lend(edit @effort, allowance, share => {
+    planner.try_search_then_auction(@course.pairs.keys(), @timetable, allowance / 8, edit share)
+  })
 }
 
 // The dates that this timetable needs, and the bookings that it can't be used with.

@@ -1,9 +1,10 @@
 // Drawn courses that meet on Monday to Friday, and whose hundred pairs each attend on one of those.
 import random
+import ./budget { max_effort }
 import ./course { Course }
 import ./draws { one_of }
 import ./large_samples { pair_name, weekday_of, weekly_term }
-import ./planner { Planner, max_effort }
+import ./planner { Planner }
 import ./repair { repair }
 import ./samples { morning_of, pair_on }
 import ./term { max_afternoons, max_experiments }
@@ -65,7 +66,7 @@ fn Syllabus.known_weeks(self, effort: Int = max_effort) -> Int? {
     course = @course(1, weeks)
     mondays = course.pairs.filter((_, it) => it.enrolment.weekdays.has(:monday)).keys()
     var effort_left = effort
-    if Planner(course, now).propose(mondays, Map(), edit effort_left) is :found(timetable) {
+    if Planner(course, now).try_search(mondays, Map(), edit effort_left) is :found(timetable) {
       expect passes_check(course, now, timetable)
       return weeks
     }

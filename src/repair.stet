@@ -3,11 +3,11 @@
 import json { Json }
 import ./budget { lend, max_effort }
 import ./course { Course, Pair, Sessions }
-import ./days { Days }
 import ./planner { Planner }
 import ./promises
 import ./term { Name, Now }
 import ./timetable { Timetable, passes_check, plan_works }
+import ./turn_budget { TurnBudget }
 
 pub type Reason =
   | no_afternoon_left   // Some experiment has no afternoon left for this pair.
@@ -46,11 +46,9 @@ fn fit(planner: Planner, course: Course, now: Now, held: Timetable, effort: Int)
   cohorts = planner.cohorts()
   for at, cohort in cohorts {
     even_share = effort_left / (cohorts.size - at)
-    match lend(
-      edit effort_left,
-      even_share,
-      share => planner.try_search(cohort, held, edit share),
-    ) {
+    proposal =
+      lend(edit effort_left, even_share, share => planner.try_search(cohort, held, edit share))
+    match take proposal {
       :found(plans) => for name, plan in plans { fitted.timetable[name] = plan }
       :impossible | :undecided => crowded.push(cohort)
     }
@@ -58,7 +56,8 @@ fn fit(planner: Planner, course: Course, now: Now, held: Timetable, effort: Int)
 
   for cohort in crowded {
     turns = by_priority(course, now, held, cohort)
-    part = fit_in_turn(planner, turns, held, effort / 2 / crowded.size, least: effort / 150)
+    budget = TurnBudget(effort / 2 / crowded.size, whole_repair: effort)
+    part = fit_in_turn(planner, turns, held, budget)
     for name, plan in part.timetable { fitted.timetable[name] = plan }
     fitted.undecided.add_all(part.undecided)
   }
@@ -89,43 +88,32 @@ fn still_works(course: Course, now: Now, pair: Pair, plan: Sessions) -> Bool {
   plan_works(course, now, pair, needed)
 }
 
-// Adds each turn's pairs to the timetable if they fit with those before them. However hard those
-// were, each turn gets the `least` effort, which is enough for a pair that has room.
+// Adds each turn's pairs to the timetable if they fit with those before them.
 fn fit_in_turn(
   planner: Planner,
   turns: [List<Name>],
   held: Timetable,
-  effort: Int,
-  least: Int,
+  take budget: TurnBudget,
 ) -> Fit {
-  var timetable: Timetable = Map(), undecided = Set<Name>()
-  var latest_plans = copy held, effort_left = effort, hard_days = List<Days>()
+  var timetable: Timetable = Map(), undecided = Set<Name>(), latest_plans = copy held
   for at, pairs in turns {
-    // Most turns take next to nothing, but a hard one mustn't use up what the later ones need. Nor
-    // may a crowd that all want the same days, so after the first few they get just the least.
-    days = planner.days_of(pairs)
-    is_in_crowd = hard_days.count(hard => days.difference(hard).is_empty()) >= 3
-    var share = if is_in_crowd { least } else { max(effort_left / min(turns.size - at, 8), least) }
-    allowed = share
-    search_share = max(share / 4, least)
-    match planner.try_search_then_auction(
-      timetable.keys() + pairs,
-      latest_plans,
-      search_share,
-      edit share,
-    ) {
+    proposal = budget.take_turn(planner.days_of(pairs), turns.size - at, (search_effort, share) => {
+      planner.try_search_then_auction(
+        timetable.keys() + pairs,
+        latest_plans,
+        search_effort,
+        edit share,
+      )
+    })
+
+    match take proposal {
       :found(larger) => {
         for name, plan in larger { latest_plans[name] = plan }
         timetable = larger
       }
       :impossible => {}
-      :undecided => {
-        undecided.extend(pairs)
-        hard_days.push(days)
-      }
+      :undecided => undecided.extend(pairs)
     }
-
-    if not is_in_crowd { effort_left -= allowed - share }
   }
 
   Fit { timetable, undecided }

@@ -5,6 +5,7 @@ import time { Date }
 import server/http { Request, Response, SignedIn }
 import server/verbs { Verbs }
 import ./access
+import ./booking_order
 import ./changes
 import ./choices { Choice, Confirmation, Refusal }
 import ./course { Obstacle, Sessions }
@@ -49,7 +50,8 @@ fn options(state: State, now: Now, pair: Name, experiment: Name) -> Options {
     safe_dates: choices.safe_dates(course, now, repaired.timetable, pair, experiment),
     already_stranded: repaired.stranded.size,
     move_first: match repaired.timetable.get(pair)?.get(experiment) {
-      some(date) => course.pairs[pair].bookings_in_the_way(course.term, now, experiment, date)
+      some(date) =>
+        booking_order.bookings_in_the_way(course.term, now, course.pairs[pair], experiment, date)
       none => []
     },
   }

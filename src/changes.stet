@@ -3,7 +3,7 @@ import error
 import json { Json }
 import server/http { Request, Response }
 import server/saved_state { Tx }
-import ./course { Contradiction }
+import ./contradiction { Contradiction }
 import ./repair { Stranding }
 import ./state { State }
 import ./term { Name }
@@ -46,7 +46,7 @@ fn check_records(before: State, state: State, moment: Moment) {
   (was, then) = (before.course(), before.term.local_time(moment))
   (course, now) = (state.course(), state.term.local_time(moment))
   for name, _ in course.pairs {
-    found = course.objection(now, was, then, name) else continue
+    found = contradiction.in_change(was, then, course, now, name) else continue
     conflict = error.conflict(explain(found), code: "{found}")
     fail error.with_attachment(conflict, "pair", copy name.bytes)
   }
@@ -60,8 +60,8 @@ pub fn name_the_pair(_: Request, failure: error.Error) -> Response {
   http.json(409, json.encode(body))
 }
 
-pub fn explain(contradiction: Contradiction) -> error.Sentence {
-  match contradiction {
+pub fn explain(found: Contradiction) -> error.Sentence {
+  match found {
     :unknown_experiment => "A required experiment isn't one of the term's."
     :prerequisite_not_required => "A required experiment's prerequisite has to be required too."
     :prerequisite_not_done => "An experiment would be signed off without its prerequisite."

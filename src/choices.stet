@@ -1,7 +1,8 @@
 // Decides whether a pair may have the sessions that it picks, and which others it could have.
 import time { Date }
 import ./budget { max_effort }
-import ./course { Contradiction, Course, Obstacle, Pair, Sessions }
+import ./contradiction { Contradiction }
+import ./course { Course, Obstacle, Pair, Sessions }
 import ./planner { Planner }
 import ./promises
 import ./term { Name, Now }
@@ -106,7 +107,9 @@ pub fn choose_the_rest(
   }
 
   // A fallback keeps clear of everything but the pair's own suspended bookings.
-  if pair.contradiction(course.term, now) is some(found) { fail Refusal.contradiction(found) }
+  if contradiction.in_record(course.term, now, pair) is some(found) {
+    fail Refusal.contradiction(found)
+  }
 
   var booked = course
   booked.pairs[name] = pair
@@ -161,7 +164,10 @@ fn with_booking(course: Course, now: Now, choice: Choice) -> Course {
   if course.obstacle(pair, experiment, date) is some(obstacle) { fail Refusal.obstacle(obstacle) }
 
   pair.bookings[experiment] = date
-  if pair.contradiction(course.term, now) is some(found) { fail Refusal.contradiction(found) }
+  if contradiction.in_record(course.term, now, pair) is some(found) {
+    fail Refusal.contradiction(found)
+  }
+
   if course.pairs.any((other, rival) => other != name and rival.bookings.get(experiment) == date) {
     fail Refusal.bench_taken
   }

@@ -1,4 +1,5 @@
 import random
+import ./booking_order { bookings_in_the_way }
 import ./course { Enrolment, Pair }
 import ./draws { one_of }
 import ./large_samples { long_course }
@@ -77,7 +78,7 @@ fn draw_change(edit rng: random.Rng, edit course: Course) {
 fn is_consistent(course: Course, now: Now) -> Bool {
   course.pairs.all((_, pair) => {
     expected = model.contradictions(course.term, now, pair)
-    found = pair.contradiction(course.term, now)
+    found = contradiction.in_record(course.term, now, pair)
     expect if found is some(reason) { expected.has(reason.name) } else { expected.is_empty() }
     found is none
   })
@@ -98,7 +99,7 @@ fn check_fallback(course: Course, now: Now, held: Timetable, pair: Name) {
   for experiment, date in held[pair] {
     if not now.is_before(date) { continue }
     choice = Choice { pair, experiment, date }
-    in_the_way = course.pairs[pair].bookings_in_the_way(course.term, now, experiment, date)
+    in_the_way = bookings_in_the_way(course.term, now, course.pairs[pair], experiment, date)
     expect in_the_way == model.bookings_in_the_way(course, now, choice)
     expect in_the_way.is_empty() == model.objections(course, now, choice).is_empty()
 

@@ -90,7 +90,12 @@ fn decide(state: State, now: Now, choice: Choice) -> Confirmation {
 
 fn confirm(edit state: State, now: Now, choice: Choice) {
   confirmation = decide(state, now, choice) catch refusal { fail error_for(refusal) }
-  state.pairs.put(choice.pair, confirmation.course.pairs[choice.pair])
+  save(edit state, choice.pair, confirmation)
+}
+
+// Stores the pair's new bookings, and the timetable that backs them.
+inline fn save(edit state: State, pair: Name, confirmation: Confirmation) {
+  state.pairs.put(pair, confirmation.course.pairs[pair])
   state.hold(confirmation.timetable)
 }
 
@@ -145,9 +150,7 @@ fn confirm_the_rest(edit state: State, now: Now, pair: Name) -> Sessions {
   // With nothing to book, it doesn't matter whether the other pairs can finish.
   if rest.is_empty() { return rest }
 
-  confirmation = choices.choose_the_rest(course, now, shown, pair)
-  state.pairs.put(pair, confirmation.course.pairs[pair])
-  state.hold(confirmation.timetable)
+  save(edit state, pair, choices.choose_the_rest(course, now, shown, pair))
   rest
 }
 

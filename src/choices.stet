@@ -6,7 +6,7 @@ import ./course { Course, Obstacle, Pair, Sessions }
 import ./planner { Planner }
 import ./promises
 import ./term { Name, Now }
-import ./timetable { Timetable, passes_check }
+import ./timetable { Timetable, assert_full }
 
 pub data Choice { pair: Name, experiment: Name, date: Date }
 
@@ -140,11 +140,7 @@ fn full_timetable(course: Course, now: Now, held: Timetable, effort: Int) -> Tim
     :undecided => fail Refusal.undecided
   }
 
-  is_full = course.pairs.all((name, _) => timetable.has(name))
-  if not (is_full and passes_check(course, now, timetable)) {
-    panic("the search proposed a bad timetable")
-  }
-
+  assert_full(course, now, timetable)
   timetable
 }
 

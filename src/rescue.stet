@@ -7,7 +7,7 @@ import ./planner { Planner, Proposal }
 import ./promises
 import ./repair { Stranding, repair }
 import ./term { Dates, Name, Now, Term }
-import ./timetable { Timetable, passes_check }
+import ./timetable { Timetable, assert_full }
 
 // The dates to add to the term, and to some pairs' `extra`.
 pub data Additions { open: List<Date>, extra: Map<Name, List<Date>> }
@@ -47,11 +47,7 @@ pub fn carry_out(
     fail if is_certain { Refusal.would_strand(repaired.stranded) } else { Refusal.undecided }
   }
 
-  is_full = rescued.pairs.all((name, _) => timetable.has(name))
-  if not (is_full and passes_check(rescued, now, timetable)) {
-    panic("the search proposed a bad timetable")
-  }
-
+  assert_full(rescued, now, timetable)
   Confirmation { course: rescued, timetable }
 }
 

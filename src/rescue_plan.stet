@@ -43,9 +43,7 @@ pub fn plan(
   }
 
   (stranded, dates) = (shown.stranded.keys().sorted(), Set.of(offered).keys().sorted())
-  everything = Additions { open: dates, extra: Map.of(stranded, name => (name, copy dates)) }
-  _ = rescue.widen(course, now, everything)
-
+  check_offer(course, now, stranded, dates)
   allowed = allowed_steps(course, now, stranded, dates)
 
   // The claim about a plan's steps is proved without this, but only by a long search.
@@ -66,6 +64,13 @@ pub fn plan(
   }
 
   fail Refusal.undecided
+}
+
+// An offer is refused as `too_late` or `too_many_dates` if a rescue that used all of it would be.
+// Only that failure matters here, so the widened course isn't kept.
+fn check_offer(course: Course, now: Now, stranded: [Name], dates: [Date]) {
+  everything = Additions { open: dates, extra: Map.of(stranded, name => (name, copy dates)) }
+  _ = rescue.widen(course, now, everything)
 }
 
 spec fn Plan.takes(self, step: Step) -> Bool {

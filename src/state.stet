@@ -5,7 +5,7 @@ import ./course { Course, Outages, Pair, Sessions }
 import ./promises
 import ./repair { Repair, repair }
 import ./term { Name, Now, Term }
-import ./timetable { Timetable, passes_check }
+import ./timetable { Timetable, is_full }
 
 pub const instructor_role = 1
 pub const max_pairs = 100
@@ -163,7 +163,5 @@ fn releases(experiment: Name, before: Pair, after: Pair?) -> Bool {
 }
 
 fn State.holds_full_timetable(self, moment: Moment) -> Bool {
-  (course, held) = (@course(), @held())
-  course.pairs.all((name, _) => held.has(name))
-    and passes_check(course, @term.local_time(moment), held)
+  is_full(@course(), @term.local_time(moment), @held())
 }

@@ -16,6 +16,16 @@ pub fn passes_check(course: Course, now: Now, timetable: Timetable) -> Bool {
   })
 }
 
+// Whether it passes the check, and leaves no pair out.
+pub fn is_full(course: Course, now: Now, timetable: Timetable) -> Bool {
+  course.pairs.all((name, _) => timetable.has(name)) and passes_check(course, now, timetable)
+}
+
+// For a timetable that was proposed for every pair. If it isn't full, the search has a bug.
+pub fn assert_full(course: Course, now: Now, timetable: Timetable) {
+  if not is_full(course, now, timetable) { panic("the search proposed a bad timetable") }
+}
+
 // Whether a plan would see a pair through if there were no other pairs.
 pub fn plan_works(course: Course, now: Now, pair: Pair, plan: Sessions) -> Bool {
   course.term.experiments.all((experiment, _) => pair.needs(experiment) == plan.has(experiment))

@@ -8,6 +8,7 @@ import ./access
 import ./booking_order
 import ./changes
 import ./choices { Choice, Confirmation, Refusal }
+import ./conflicts
 import ./course { Obstacle, Sessions }
 import ./promises
 import ./state { State, database }
@@ -59,7 +60,6 @@ fn options(state: State, now: Now, pair: Name, experiment: Name) -> Options {
 
 data Wanted is Json { date: Date }
 data Confirmed is Json { experiment: Name, date: Date }
-data Refused is Json { error: Text, message: Text, alternatives: Options }
 
 fn book(
   caller: SignedIn<Text>,
@@ -78,9 +78,7 @@ fn book(
     if failure.status != 409 or failure.cause is not :app { fail failure }
 
     // These take a search each, so they're found after the change, where no other pair has to wait.
-    alternatives = show_options(caller, request, pair, experiment)
-    refused = Refused { error: failure.code, message: failure.public_message(), alternatives }
-    http.json(409, json.encode(refused))
+    conflicts.with_field(failure, "alternatives", show_options(caller, request, pair, experiment))
   }
 }
 
@@ -161,13 +159,13 @@ spec fn booking(state: State, pair: Name, experiment: Name) -> Date? {
 fn error_for(refusal: Refusal) -> error.Error {
   match refusal {
     :stranded => error.conflict("The pair is stranded, so it has no fallback.", code: "stranded")
-    :too_late => error.conflict("That afternoon has already started.", code: "too_late")
+    :too_late => conflicts.too_late()
     :bench_taken => error.conflict("Another pair has booked that session.", code: "bench_taken")
     :obstacle(obstacle) => error.conflict(explain(obstacle), code: "{obstacle}")
     :contradiction(found) => error.conflict(changes.explain(found), code: "{found}")
     :would_strand =>
       error.conflict("With that choice, some pair couldn't finish.", code: "would_strand")
-    :undecided => error.conflict("No full timetable was found in time.", code: "undecided")
+    :undecided => conflicts.undecided()
   }
 }
 

@@ -3,13 +3,14 @@ import error
 import json { Json }
 import server/http { Request, Response }
 import server/saved_state { Tx }
+import ./conflicts
 import ./contradiction { Contradiction }
 import ./repair { Stranding }
 import ./state { State }
 import ./term { Name }
 
-data Contradicted is Json { error: Text, message: Text, pair: Text }
-data Settled is Json { stranded: Map<Name, Stranding> }
+// The reply to a change that was saved.
+pub data Settled is Json { stranded: Map<Name, Stranding> }
 
 // Makes the change, repairs the timetable and says who is stranded. If the change contradicts a
 // pair's record, it fails, which discards the change.
@@ -55,9 +56,7 @@ fn check_records(before: State, state: State, moment: Moment) {
 // Responds to a failure of `make` with the name of the pair whose record is in the way.
 pub fn name_the_pair(_: Request, failure: error.Error) -> Response {
   [("pair", name)] = failure.attachments() else fail failure
-  pair = name.utf8_lossy()
-  body = Contradicted { error: failure.code, message: failure.public_message(), pair }
-  http.json(409, json.encode(body))
+  conflicts.with_field(failure, "pair", name.utf8_lossy())
 }
 
 pub fn explain(found: Contradiction) -> error.Sentence {

@@ -4,8 +4,9 @@ import json { Json, RawJson }
 import time { Date }
 import server/http { Request, Response, Staff }
 import server/verbs { Verbs }
+import ./changes { Settled }
+import ./conflicts
 import ./promises
-import ./repair { Stranding }
 import ./rescue { Additions, Refusal }
 import ./rescue_plan
 import ./state { State, database }
@@ -40,9 +41,6 @@ data Sent is Json {
   minimal: RawJson?,
 }
 
-data Rescued is Json { stranded: Map<Name, Stranding> = Map() }
-data Refused is Json { error: Text, message: Text, stranded: Map<Name, Stranding> }
-
 fn send(caller: Staff<Text>, request: Request, sent: Sent) -> Response {
   database.write(request, caller, (state, tx) => {
     var additions = Additions { open: sent.open, extra: Map() }
@@ -58,7 +56,7 @@ fn send(caller: Staff<Text>, request: Request, sent: Sent) -> Response {
     }
 
     proof promises.order_ignores_afternoons(term, state.term)
-    http.json_of(200, Rescued {})
+    http.json_of(200, Settled { stranded: Map() })
   })
 }
 
@@ -85,24 +83,22 @@ spec fn keeps_bookings(before: State, after: State) -> Bool {
 }
 
 fn respond_to(refusal: Refusal) -> Response {
-  refused = match refusal {
-    :too_late => fail error.conflict("That afternoon has already started.", code: "too_late")
+  match refusal {
+    :too_late => fail conflicts.too_late()
     :too_many_dates => fail error.bad_request(
       "The term and each pair's extra can have {max_afternoons} dates.",
       code: "too_many_dates",
     )
-    :undecided => fail error.conflict("No full timetable was found in time.", code: "undecided")
-    :no_plan(stranded) => Refused {
-      error: "no_plan",
-      message: "No plan with those dates lets every pair finish.",
+    :undecided => fail conflicts.undecided()
+    :no_plan(stranded) => conflicts.with_field(
+      error.conflict("No plan with those dates lets every pair finish.", code: "no_plan"),
+      "stranded",
       stranded,
-    }
-    :would_strand(stranded) => Refused {
-      error: "would_strand",
-      message: "With those dates, some pair still couldn't finish.",
+    )
+    :would_strand(stranded) => conflicts.with_field(
+      error.conflict("With those dates, some pair still couldn't finish.", code: "would_strand"),
+      "stranded",
       stranded,
-    }
+    )
   }
-
-  http.json(409, json.encode(refused))
 }

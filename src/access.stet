@@ -5,7 +5,12 @@ import ./course { Pair }
 import ./state { State, instructor_role }
 import ./term { Name }
 
-pub fn is_instructor(role: Int) -> Bool { role >= instructor_role }
+pub fn is_instructor(role: Int) -> Bool {
+  // The routes and `State.rules` both ask this, so a slip here would get past the rules' proofs.
+  claim result == (role >= instructor_role)
+
+  role >= instructor_role
+}
 
 // For the pair itself, and for the instructor.
 pub fn visible_pair(state: State, name: Name, account: Str, role: Int) -> Pair {

@@ -49,7 +49,6 @@ pub fn bookings_in_the_way(
   experiment: Name,
   date: Date,
 ) -> List<Name> {
-  proved require now.today <= date
   claim every other: Name {
     result.has(other) == promises.is_in_the_way(term, now, pair, other, experiment, date)
   }

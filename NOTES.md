@@ -35,25 +35,21 @@ one of the two, and `move_first` leaves them out unless they clash with the fall
 ## Other rules
 
 ### Bookings
-- An experiment takes one pair one whole afternoon. A pair books only experiments that it still needs.
+- A pair books only experiments that it still needs.
 - Once an afternoon starts, it can't be booked or used as a fallback. A pair can't cancel that session
   either, unless it's suspended. It may move it to a safe date, and may then cancel the new booking.
-- A booking is suspended if its bench breaks, its afternoon is dropped from the term, or its pair
-  stops attending then. It stays in place, and the fallback holds a make-up session.
 - A suspended booking keeps its bench, and its pair can't book another for that afternoon, though the
   pair's fallback may use that afternoon. It stands again when the obstacle goes, even if that strands
   a pair.
-- A booking counts for `move_first` until midnight on its day. The list doesn't depend on whether
-  other dates are safe, other pairs are stranded, or it's the instructor who asks.
+- `move_first` is sorted, has no repeats, and counts a booking until midnight on its day. It doesn't
+  depend on which date was refused, which are safe, whether other pairs are stranded, or who asks.
 - With nothing to book, a request for the rest of a fallback gets an empty `booked` and changes
   nothing, whoever else is stranded. A pair that's stranded itself is still refused.
 - That request's faults are reported in this order: the pair is stranded, its own bookings are in the
   way, and another pair couldn't finish.
 
 ### Stranded pairs
-- A fallback session isn't a booking, and any change may move it. A pair that lets too many afternoons
-  go by is stranded.
-- A stranded pair keeps its bookings, and has no fallback.
+- A pair that lets too many afternoons go by is stranded.
 - When not everyone fits, pairs whose plans still work come first, then those whose plans were
   disturbed, and then those that had none. Ties go by name. That needn't strand the fewest pairs.
 - For that order, a change goes by the plans that pairs are shown just before it. When only time has
@@ -64,10 +60,8 @@ one of the two, and `move_first` leaves them out unless they clash with the fall
 ### The instructor's changes
 - A change is saved even if it strands a pair, unless it's a rescue. It gets 409 if it contradicts a
   pair's record, as by dropping an experiment that's booked, or putting bookings or sign-offs out of
-  order.
+  order. Two bookings that were already out of order don't count against it.
 - A pair's required set has to include each prerequisite that it hasn't done.
-- Only the instructor's sign-off completes an experiment. A booking that isn't signed off by midnight
-  counts as missed, and the pair needs another afternoon until it is.
 - A sign-off needs no booking, and removes any that there is. Taking it back doesn't restore that.
 - An experiment that's out of the term keeps its sign-offs for when it comes back. Meanwhile its bench
   isn't listed, and setting its outages gets 404.
@@ -76,7 +70,8 @@ one of the two, and `move_first` leaves them out unless they clash with the fall
 ### Rescues
 - A plan allows for each suspended booking that its steps make stand again, whoever holds it. So there
   may be a plan even though taking every allowed step would strand a pair.
-- A `minimal` plan needn't have the fewest steps.
+- A plan's lists are sorted. It's `minimal` unless the search gave up before it was sure of that, but
+  needn't have the fewest steps.
 - In planning a rescue, only stranded pairs' `extra` lists count towards the limit of 256. Every
   offered date counts for each of them, even one that it attends anyway.
 - A rescue's faults are reported in this order: an unknown pair, a date that has started, and too many

@@ -2,7 +2,7 @@
 // looking at one task. It's counted and not timed, so a search gives up at the same point on every
 // machine.
 
-// The effort for one choice or one repair, which is about half a second's worth. An instructor's
+// The effort for one choice or one repair, which takes up to about half a second. An instructor's
 // change makes three repairs, and other changes have to wait for them.
 pub const max_effort = 15_000_000
 
